@@ -11,7 +11,7 @@ pub type Length = Int where 1 <= it <= max_extent
 // A place where no foot may land. One with a height, such as a toy, is also in the way of a
 // swinging foot. One without, such as a creaky board, isn't.
 pub data Spot { from: Position, to: Position, height: Position = 0, name: Text = "" }
-  where from < to, "must have its `from` before its `to`"
+  where from < to, "must end after it begins"
 
 pub type Room {
   pub readonly ground: List<Height>,

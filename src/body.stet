@@ -1,0 +1,20 @@
+// The figure's proportions, in centimeters, and how far they let it step.
+
+pub type Part = Int where 5 <= it <= 500
+
+// The knee and the elbow are halfway along their limbs.
+pub data Body {
+  leg: Part = 80,  // from the hip to the ankle
+  foot: Part = 24,
+  torso: Part = 50,  // from the hip to the neck
+  arm: Part = 56,
+  head: Part = 30,
+}
+
+// The longest step, from heel to heel.
+pub fn Body.reach(self) -> Int { @leg * 6 / 5 }
+
+// The most that a step can climb, descend or pass over.
+pub fn Body.lift(self) -> Int { @leg / 2 }
+
+expect Body {}.reach() == 96 and Body {}.lift() == 40

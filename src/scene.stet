@@ -1,0 +1,98 @@
+// Reads the animator's scene from JSON, and refuses one that makes no sense.
+import json { Json }
+import ./body { Body }
+import ./room { Height, Length, Position, Room, Spot }
+import ./style { Style, StyleChange }
+
+pub type Scene {
+  pub readonly room: Room,
+  pub readonly body: Body,
+  pub readonly start: Position,  // where both heels stand on the first frame
+  pub readonly styles: List<StyleChange>,
+}
+  claim @room.is_safe(@start, @start + @body.foot)
+
+pub data InvalidScene { message: Text }
+
+pub fn Scene.new(take room: Room, body: Body, start: Position, styles: [StyleChange]) -> Scene {
+  if not room.is_foothold(start, start + body.foot) {
+    fail InvalidScene {
+      message: "start: the feet need clear, level floor from {start} to {start + body.foot}",
+    }
+  }
+
+  Scene { room, body, start, styles: styles.sorted_by(change => change.from) }
+}
+
+// Floor that runs from the end of the section before it to `to`. It's a flight of `steps` equal
+// stairs, of which the last is at `height`.
+data Section { to: Length, height: Height = 0, steps: Length = 1 }
+
+data NamedStyle { from: Position, style: Text }
+
+data SceneFile {
+  floor: List<Section>,
+  forbidden: List<Spot> = [],
+  body: Body = Body {},
+  styles: List<NamedStyle> = [],
+  start: Position = 0,
+}
+
+SceneFile is Json
+
+pub fn parse(source: [u8]) -> Scene {
+  file = json.decode_strict<SceneFile>(source) catch e { fail InvalidScene { message: "{e}" } }
+  ground = lay_floor(file.floor)
+  for index, spot in file.forbidden {
+    if spot.to > ground.size { fail past_the_end("forbidden", index, ground.size) }
+  }
+
+  styles = read_styles(file.styles, ground.size)
+  Scene(Room(ground, file.forbidden), file.body, file.start, styles)
+}
+
+// Returns the floor's height at each cell.
+fn lay_floor(sections: [Section]) -> List<Height> {
+  if sections.is_empty() {
+    fail InvalidScene { message: "floor: needs at least one section" }
+  }
+
+  var ground = List<Height>()
+  for index, section in sections {
+    from = ground.size
+    if section.to <= from { fail invalid("floor", index, "must end after {from}") }
+    if section.to - from < section.steps {
+      fail invalid("floor", index, "has more steps than centimeters")
+    }
+
+    bottom = ground.last() else 0
+    for step in 1..=section.steps {
+      edge = from + (section.to - from) * step / section.steps
+      ground.grow_to(edge, bottom + (section.height - bottom) * step / section.steps)
+    }
+  }
+
+  ground
+}
+
+fn read_styles(entries: [NamedStyle], floor_length: Int) -> List<StyleChange> {
+  var changes = List<StyleChange>(), positions = Set<Int>()
+  for index, entry in entries {
+    style = Style.named(entry.style)
+      else fail invalid("styles", index, "must be stride, walk, trudge, tiptoe or sneak")
+    if entry.from >= floor_length { fail past_the_end("styles", index, floor_length) }
+    if positions.has(entry.from) { fail invalid("styles", index, "begins where another does") }
+    positions.add(entry.from)
+    changes.push(StyleChange { from: entry.from, style })
+  }
+
+  changes
+}
+
+fn invalid(list: Str, index: Int, problem: Str) -> InvalidScene {
+  InvalidScene { message: "{list}[{index}]: {problem}" }
+}
+
+fn past_the_end(list: Str, index: Int, floor_length: Int) -> InvalidScene {
+  invalid(list, index, "goes past the floor's end at {floor_length}")
+}

@@ -1,0 +1,32 @@
+// The ways of moving, and where the figure changes from one to another.
+import ./body { Body }
+import ./room { Position }
+
+// `stride_percent` is the natural step, as a share of the leg's length.
+pub table Style | stride_percent: Int {
+  stride        | 85
+  trudge        | 48
+  tiptoe        | 62
+}
+
+pub table Style.named(name: Str) -> Style? {
+  "stride" or "walk"  => :stride
+  "trudge"            => :trudge
+  "tiptoe" or "sneak" => :tiptoe
+  else                => none
+}
+
+pub fn Style.natural_stride(self, body: Body) -> Int { body.leg * @stride_percent / 100 }
+
+pub data StyleChange { from: Position, style: Style }
+
+// The changes are in order of position. Before the first one, the figure strides.
+pub fn style_at(changes: [StyleChange], x: Int) -> Style {
+  passed = changes.partition_point(change => change.from <= x)
+  if passed == 0 { :stride } else { changes[passed - 1].style }
+}
+
+test "a style holds from its position until the next change" {
+  changes = [StyleChange { from: 100, style: :tiptoe }, StyleChange { from: 200, style: :trudge }]
+  expect [99, 100, 199, 200].map(x => style_at(changes, x)) == [:stride, :tiptoe, :tiptoe, :trudge]
+}
