@@ -17,7 +17,7 @@ pub type Room {
   pub readonly ground: List<Height>,
   pub readonly spots: List<Spot>,
   forbidden: List<Bool>,
-  skyline: List<Int>,  // the top of the floor, or of whatever stands on it
+  pub readonly skyline: List<Int>,  // the top of the floor, or of whatever stands on it
 }
   claim 1 <= @ground.size <= max_extent
   claim @forbidden.size == @ground.size and @skyline.size == @ground.size
@@ -93,9 +93,16 @@ pub fn Room.is_foothold(self, heel: Int, toe: Int) -> Bool {
   true
 }
 
+pub spec fn Room.is_highest(self, top: Int, from: Int, to: Int) -> Bool {
+  0 <= from < to <= @skyline.size
+    and (every x in from..to { @skyline[x] <= top })
+    and (any x in from..to { @skyline[x] == top })
+}
+
 // The top of the tallest thing between two positions, be it floor or toy.
 pub fn Room.highest(self, from: Int, to: Int) -> Int {
   require 0 <= from < to <= @length()
+  claim @is_highest(result, from, to)
 
   @skyline[from..to].max() else panic("the range isn't empty")
 }

@@ -1,0 +1,35 @@
+// How awkward a step is. This only chooses among steps that are allowed, so it can be tuned freely.
+import ./scene { Scene }
+import ./style { style_at }
+
+// What a foothold asks of any step that lands on it.
+pub type Landing { heel: Int, height: Int, natural_stride: Int, crowding: Int }
+
+pub fn Landing.new(scene: Scene, heel: Int) -> Landing {
+  Landing {
+    heel,
+    height: scene.room.ground[heel],
+    natural_stride: style_at(scene.styles, heel).natural_stride(scene.body),
+    crowding: crowding(scene, heel),
+  }
+}
+
+// As in the stair builder's rule, a centimeter up or down counts as two along. That makes the
+// figure take stairs one at a time. Squaring spreads a correction over several steps.
+pub fn Landing.cost_from(self, heel: Int, height: Int) -> Int {
+  error = @heel - heel + 2 * (@height - height).abs() - @natural_stride
+  error * error + @crowding
+}
+
+// A foot that only just misses a toy or an edge looks like luck, so some space is preferred.
+fn crowding(scene: Scene, heel: Int) -> Int {
+  wanted = scene.body.leg / 6
+  toe = heel + scene.body.foot
+  var behind = 0, ahead = 0
+  while behind < wanted and is_clear_across(scene, heel - behind) { behind += 1 }
+  while ahead < wanted and is_clear_across(scene, toe + ahead) { ahead += 1 }
+
+  (wanted - behind).pow(2) + (wanted - ahead).pow(2)
+}
+
+fn is_clear_across(scene: Scene, x: Int) -> Bool { scene.room.is_foothold(x - 1, x + 1) }

@@ -1,0 +1,151 @@
+// Searches for footholds. A route lists where each heel lands, beginning with the start.
+//
+// Every centimeter is tried as a foothold, in order, and keeps the cheapest way to arrive there. So
+// the figure shortens its steps well before a toy, and never walks into a dead end.
+import ./comfort { Landing }
+import ./scene { Scene }
+
+// The rule for one step: it goes forward, within reach, onto a safe foothold, and nothing on the
+// way is further above the lower foot than the figure can lift a foot.
+pub spec fn is_step(scene: Scene, from: Int, to: Int) -> Bool {
+  room = scene.room
+  0 <= from < to <= from + scene.body.reach()
+    and room.is_safe(to, to + scene.body.foot)
+    and every x in from..to + scene.body.foot {
+      room.skyline[x] <= min(room.ground[from], room.ground[to]) + scene.body.lift()
+    }
+}
+
+pub spec fn is_route(scene: Scene, heels: [Int]) -> Bool {
+  heels.size > 0
+    and heels[0] == scene.start
+    and every i in 1..heels.size { is_step(scene, heels[i - 1], heels[i]) }
+}
+
+// The last step of the cheapest route to a foothold, and that route's cost.
+data Arrival { from: Int, cost: Int }
+
+// Every arrival, but for the start's, is by an allowed step from a foothold that was reached.
+spec fn is_sound(scene: Scene, arrivals: [Arrival?]) -> Bool {
+  every to in 0..arrivals.size {
+    if to != scene.start and arrivals[to] is some(arrival) {
+      is_step(scene, arrival.from, to) and arrivals[arrival.from] is not none
+    }
+  }
+}
+
+// The start was reached, and so was every foothold that's a step from one that was.
+spec fn is_complete(scene: Scene, arrivals: [Arrival?]) -> Bool {
+  (if scene.start < arrivals.size { arrivals[scene.start] is not none })
+    and every to in 0..arrivals.size {
+      every from in 0..to {
+        if arrivals[from] is not none and is_step(scene, from, to) { arrivals[to] is not none }
+      }
+    }
+}
+
+proof fn reaches_every_route(scene: Scene, arrivals: [Arrival?], heels: [Int], index: Int) {
+  require arrivals.size == scene.room.ground.size and is_complete(scene, arrivals)
+  require is_route(scene, heels) and 0 <= index < heels.size
+  claim 0 <= heels[index] < arrivals.size and arrivals[heels[index]] is not none
+
+  if index > 0 { reaches_every_route(scene, arrivals, heels, index - 1) }
+}
+
+// Returns the most comfortable of the routes that go furthest.
+pub fn find_route(scene: Scene) -> List<Int> {
+  claim is_route(scene, result)
+  claim every heel in result { scene.room.is_safe(heel, heel + scene.body.foot) }
+  claim every other: [Int] {
+    if is_route(scene, other) { other[other.size - 1] <= result[result.size - 1] }
+  }
+
+  arrivals = explore(scene)
+  furthest = arrivals.find_last_where(arrival => arrival is not none)
+    else panic("the start is always reached")
+  prove every other: [Int] {
+    if is_route(scene, other) { other[other.size - 1] <= furthest }
+  } by {
+    if is_route(scene, other) { reaches_every_route(scene, arrivals, other, other.size - 1) }
+  }
+
+  trace_back(scene, arrivals, furthest)
+}
+
+// Returns the cheapest arrival at each position, or none if no route gets there.
+fn explore(scene: Scene) -> List<Arrival?> {
+  claim result.size == scene.room.length()
+  claim is_sound(scene, result) and is_complete(scene, result)
+
+  var arrivals = List<Arrival?>()
+  for heel in 0..scene.room.length() {
+    invariant arrivals.size == heel and is_sound(scene, arrivals) and is_complete(scene, arrivals)
+
+    arrivals.push(
+      if heel == scene.start {
+        Arrival { from: heel, cost: 0 }
+      } else {
+        cheapest_arrival(scene, arrivals)
+      }
+    )
+  }
+
+  arrivals
+}
+
+// Finds the cheapest arrival at the position just after those in `earlier`.
+fn cheapest_arrival(scene: Scene, earlier: [Arrival?]) -> Arrival? {
+  claim if result is some(arrival) {
+    is_step(scene, arrival.from, earlier.size) and earlier[arrival.from] is not none
+  }
+
+  claim if result is none {
+    every from in 0..earlier.size {
+      earlier[from] is none or not is_step(scene, from, earlier.size)
+    }
+  }
+
+  room = scene.room
+  to = earlier.size
+  if not room.is_foothold(to, to + scene.body.foot) { return none }
+
+  landing = Landing(scene, to)
+  var best: Arrival? = none, top = room.highest(to, to + scene.body.foot)
+  for from in reverse max(to - scene.body.reach(), 0)..to {
+    invariant room.is_highest(top, from, to + scene.body.foot)
+    invariant if best is some(arrival) {
+      is_step(scene, arrival.from, to) and earlier[arrival.from] is not none
+    }
+
+    invariant if best is none {
+      every tried in from..to { earlier[tried] is none or not is_step(scene, tried, to) }
+    }
+
+    top = max(top, room.skyline[from])
+    before = earlier[from] else continue
+    if top > min(room.ground[from], room.ground[to]) + scene.body.lift() { continue }
+
+    cost = before.cost + landing.cost_from(from, room.ground[from])
+    if best is some(rival) and rival.cost <= cost { continue }
+    best = Arrival { from, cost }
+  }
+
+  best
+}
+
+fn trace_back(scene: Scene, arrivals: [Arrival?], end: Int) -> List<Int> {
+  proved require is_sound(scene, arrivals)
+  claim is_route(scene, result) and result[result.size - 1] == end
+
+  var heels: List<Int> = [end], heel = end
+  while heel != scene.start {
+    invariant heels.size > 0 and heels[0] == end and heels[heels.size - 1] == heel
+    invariant every i in 1..heels.size { is_step(scene, heels[i], heels[i - 1]) }
+
+    arrival = arrivals[heel] else panic("a step only comes from a foothold that was reached")
+    heel = arrival.from
+    heels.push(heel)
+  }
+
+  heels.reversed()
+}
