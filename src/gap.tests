@@ -1,0 +1,33 @@
+import ./route { find_route }
+import ./samples { level }
+import ./scene { parse }
+
+fn gap_in(scene: Scene) -> Gap? {
+  find_gap(scene, find_route(scene).last() else panic("a route has its start"))
+}
+
+test "a figure that gets across has no gap" { expect gap_in(level(300)) is none }
+
+test "the gap runs from the toes to the next foothold" {
+  expect gap_in(level(300, `"forbidden": [{"from": 100, "to": 180}]`))
+    == Gap { from: 100, to: 180, reason: :too_far }
+  expect gap_in(level(300, `"forbidden": [{"from": 100, "to": 120, "height": 41}]`))
+    == Gap { from: 100, to: 120, reason: :too_high }
+}
+
+test "clear floor that's too short for the foot is part of the gap" {
+  expect gap_in(level(300, `"forbidden": [{"from": 100, "to": 130}, {"from": 150, "to": 180}]`))
+    == Gap { from: 100, to: 180, reason: :too_far }
+}
+
+test "a wall or a cliff is a gap at its edge" {
+  expect gap_in(parse(`{"floor": [{"to": 100}, {"to": 300, "height": 41}]}`))
+    == Gap { from: 100, to: 100, reason: :too_high }
+  expect gap_in(parse(`{"floor": [{"to": 100}, {"to": 300, "height": -41}]}`))
+    == Gap { from: 100, to: 100, reason: :too_deep }
+}
+
+test "with no foothold ahead, the gap runs to the room's end" {
+  expect gap_in(level(300, `"forbidden": [{"from": 270, "to": 280}]`))
+    == Gap { from: 270, to: 300, reason: :no_foothold }
+}
