@@ -2,11 +2,12 @@
 import ./body { Body }
 import ./room { Position }
 
-// `stride_percent` is the natural step, as a share of the leg's length.
-pub table Style | stride_percent: Int {
-  stride        | 85
-  trudge        | 48
-  tiptoe        | 62
+// `stride_percent` is the natural step, as a share of the leg's length. A foot is in the air for
+// `swing_ms`, and both feet are down for `pause_ms` before that.
+pub table Style | stride_percent: Int | swing_ms: Int | pause_ms: Int {
+  stride        | 85                  | 420           | 80
+  trudge        | 48                  | 500           | 290
+  tiptoe        | 62                  | 670           | 250
 }
 
 pub table Style.named(name: Str) -> Style? {

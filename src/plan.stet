@@ -1,0 +1,135 @@
+// Puts a route on the clock: which foot moves, from where to where, and on which frames.
+import ./gap { Gap, find_gap }
+import ./route { find_route, is_route, is_step }
+import ./scene { Scene }
+import ./style { Style, style_at }
+
+pub type FrameRate = Int where 1 <= it <= 120
+pub type Foot = left | right
+
+// The foot is still down on `lift_frame`, and is down again on `land_frame`.
+pub data Step { foot: Foot, style: Style, from: Int, to: Int, lift_frame: Int, land_frame: Int }
+
+pub type Placement = planted(heel: Int) | swinging(Step)
+
+const opening_ms = 500
+const ending_ms = 1800
+const min_swing_frames = 4  // With fewer, a foot would seem to jump.
+
+pub type Plan {
+  pub readonly scene: Scene,
+  pub readonly fps: FrameRate,
+  pub readonly steps: List<Step>,
+  pub readonly gap: Gap?,
+}
+  claim is_gait(@scene, @steps)
+
+// The feet take turns. Each leaves from where it last landed, only after the other is down, and
+// lands on a safe foothold.
+spec fn is_gait(scene: Scene, steps: [Step]) -> Bool {
+  every i in 0..steps.size {
+    step = steps[i]
+    scene.room.is_safe(step.to, step.to + scene.body.foot)
+      and step.from == (if i < 2 { scene.start } else { steps[i - 2].to })
+      and step.lift_frame < step.land_frame
+      and if i > 0 {
+        step.foot != steps[i - 1].foot and steps[i - 1].land_frame < step.lift_frame
+      }
+  }
+}
+
+// Where the front foot is after the first `count` steps.
+spec fn front_heel(scene: Scene, steps: [Step], count: Int) -> Int {
+  if 0 < count <= steps.size { steps[count - 1].to } else { scene.start }
+}
+
+// Each step is one that the body can take, or else puts the foot beside the other.
+spec fn is_within_reach(scene: Scene, steps: [Step]) -> Bool {
+  every i, step in steps {
+    front = front_heel(scene, steps, i)
+    step.to == front or is_step(scene, front, step.to)
+  }
+}
+
+pub fn Plan.new(take scene: Scene, fps: FrameRate) -> Plan {
+  claim identical(result.scene, old scene)
+  claim is_within_reach(result.scene, result.steps)
+
+  // The figure goes as far as any route can, and there's a gap at its toes unless it got across.
+  claim every other: [Int] {
+    if is_route(result.scene, other) {
+      other[other.size - 1] <= front_heel(result.scene, result.steps, result.steps.size)
+    }
+  }
+
+  claim front_heel(result.scene, result.steps, result.steps.size) + result.scene.body.foot
+    == (result.gap?.from else result.scene.room.length())
+
+  heels = find_route(scene)
+  steps = schedule(scene, heels, fps)
+  gap = find_gap(scene, heels[heels.size - 1])
+  Plan { scene, fps, steps, gap }
+}
+
+// There's a step onto each foothold after the start, and a last one that brings the feet together.
+fn schedule(scene: Scene, heels: [Int], fps: FrameRate) -> List<Step> {
+  proved require is_route(scene, heels)
+  proved require every heel in heels { scene.room.is_safe(heel, heel + scene.body.foot) }
+  claim is_gait(scene, result) and is_within_reach(scene, result)
+  claim front_heel(scene, result, result.size) == heels[heels.size - 1]
+
+  var steps = List<Step>(), frame = to_frames(opening_ms, fps)
+  if heels.size == 1 { return steps }
+
+  for i in 0..heels.size {
+    invariant steps.size == i and is_gait(scene, steps)
+    invariant every k, step in steps { step.to == heels[min(k + 1, heels.size - 1)] }
+    invariant if i > 0 {
+      steps[i - 1].land_frame == frame and steps[i - 1].foot == foot_for(i - 1)
+    }
+
+    from = heels[max(i - 1, 0)]
+    to = heels[min(i + 1, heels.size - 1)]
+    style = style_at(scene.styles, to)
+    lift_frame = frame + max(to_frames(style.pause_ms, fps), 1)
+    frame = lift_frame + max(to_frames(swing_ms(scene, style, from, to), fps), min_swing_frames)
+    steps.push(Step { foot: foot_for(i), style, from, to, lift_frame, land_frame: frame })
+  }
+
+  steps
+}
+
+fn foot_for(step_index: Int) -> Foot {
+  if step_index % 2 == 0 { :left } else { :right }
+}
+
+// Passing over a toy takes longer: half as long again for the tallest that the figure can manage.
+fn swing_ms(scene: Scene, style: Style, from: Int, to: Int) -> Int {
+  room = scene.room
+  hurdle = room.highest(from, to + scene.body.foot) - max(room.ground[from], room.ground[to])
+  style.swing_ms + style.swing_ms * hurdle / scene.body.leg
+}
+
+// Rounds to the nearest frame.
+pub fn to_frames(ms: Int, fps: FrameRate) -> Int { (ms * fps + 500) / 1000 }
+
+// The frame from which both feet stay down.
+pub fn Plan.stop_frame(self) -> Int { @steps.last()?.land_frame else to_frames(opening_ms, @fps) }
+
+pub fn Plan.frame_count(self) -> Int { @stop_frame() + to_frames(ending_ms, @fps) }
+
+pub fn Plan.placement(self, foot: Foot, frame: Int) -> Placement {
+  claim if result is :planted(heel) { @scene.room.is_safe(heel, heel + @scene.body.foot) }
+
+  landed = @steps.partition_point(step => step.land_frame <= frame)
+  if @steps.get(landed) is some(next) and next.foot == foot {
+    return if next.lift_frame < frame { :swinging(next) } else { :planted(next.from) }
+  }
+
+  latest = @steps[..landed].last_where(step => step.foot == foot)
+  :planted(latest?.to else @scene.start)
+}
+
+pub proof fn one_foot_is_always_planted(plan: Plan, frame: Int) {
+  claim plan.placement(:left, frame) is :planted(_) or plan.placement(:right, frame) is :planted(_)
+}
