@@ -45,3 +45,17 @@ pub fn generated(pieces: [Piece], build: Build?) -> Scene {
   ground.grow_by(body.foot, height)
   Scene(Room(ground, spots), body, 0, styles)
 }
+
+// Whether a point is inside the floor or a toy, by more than a rounding error. It works from the
+// spots themselves, and not from the room's skyline.
+pub fn is_solid(room: Room, x: F64, y: F64) -> Bool {
+  [x - 0.001, x + 0.001].all(side => {
+    cell = side.floor().to_int(0, room.length() - 1) else return false
+    in_toy = room.spots.any(spot => {
+      under = room.ground[spot.from..spot.to].max() else panic("a spot is never empty")
+      spot.height > 0 and spot.from <= cell < spot.to and y < F64(under + spot.height) - 0.001
+    })
+
+    in_toy or y < F64(room.ground[cell]) - 0.001
+  })
+}

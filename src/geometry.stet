@@ -1,0 +1,21 @@
+// Points and angles for the animation. Here x points the way that the figure goes, and y points up.
+
+pub data Point { x: F64, y: F64 }
+
+pub fn Point.at(x: Int, y: Int) -> Point { Point { x: F64(x), y: F64(y) } }
+
+pub fn Point.moved(self, dx: F64, dy: F64) -> Point { Point { x: @x + dx, y: @y + dy } }
+
+pub fn Point.distance(self, other: Point) -> F64 { (other.x - @x).hypot(other.y - @y) }
+
+pub fn Point.toward(self, other: Point, share: F64) -> Point {
+  Point { x: mix(@x, other.x, share), y: mix(@y, other.y, share) }
+}
+
+pub fn mix(from: F64, to: F64, share: F64) -> F64 { from + (to - from) * share }
+
+// Goes from 0 to 1 as `share` does, but starts and ends at rest.
+pub fn ease(share: F64) -> F64 { share * share * (3.0 - 2.0 * share) }
+
+expect [0.0, 0.25, 0.5, 1.0].map(ease) == [0.0, 0.15625, 0.5, 1.0]
+expect Point.at(0, 0).toward(Point.at(6, 8), 0.5).distance(Point.at(0, 0)) == 5.0
