@@ -12,6 +12,13 @@ pub fn Point.toward(self, other: Point, share: F64) -> Point {
   Point { x: mix(@x, other.x, share), y: mix(@y, other.y, share) }
 }
 
+// Moves by (dx, dy) along axes that are turned clockwise, which is how the figure leans forward.
+pub fn Point.moved_turned(self, dx: F64, dy: F64, degrees: F64) -> Point {
+  sin = degrees.to_radians().sin()
+  cos = degrees.to_radians().cos()
+  @moved(dx * cos + dy * sin, dy * cos - dx * sin)
+}
+
 pub fn mix(from: F64, to: F64, share: F64) -> F64 { from + (to - from) * share }
 
 // Goes from 0 to 1 as `share` does, but starts and ends at rest.
@@ -19,3 +26,4 @@ pub fn ease(share: F64) -> F64 { share * share * (3.0 - 2.0 * share) }
 
 expect [0.0, 0.25, 0.5, 1.0].map(ease) == [0.0, 0.15625, 0.5, 1.0]
 expect Point.at(0, 0).toward(Point.at(6, 8), 0.5).distance(Point.at(0, 0)) == 5.0
+expect Point.at(1, 1).moved_turned(1.0, 2.0, 90.0).distance(Point.at(3, 0)) < 0.000001

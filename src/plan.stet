@@ -1,5 +1,6 @@
 // Puts a route on the clock: which foot moves, from where to where, and on which frames.
 import ./gap { Gap, find_gap }
+import ./geometry { mix }
 import ./route { find_route, is_route, is_step }
 import ./scene { Scene }
 import ./style { Style, style_at }
@@ -9,6 +10,9 @@ pub type Foot = left | right
 
 // The foot is still down on `lift_frame`, and is down again on `land_frame`.
 pub data Step { foot: Foot, style: Style, from: Int, to: Int, lift_frame: Int, land_frame: Int }
+
+// The time, in frames, when this share of the swing has passed.
+pub fn Step.frame_at(self, share: F64) -> F64 { mix(F64(@lift_frame), F64(@land_frame), share) }
 
 pub type Placement = planted(heel: Int) | swinging(Step)
 
@@ -117,6 +121,11 @@ pub fn to_frames(ms: Int, fps: FrameRate) -> Int { (ms * fps + 500) / 1000 }
 pub fn Plan.stop_frame(self) -> Int { @steps.last()?.land_frame else to_frames(opening_ms, @fps) }
 
 pub fn Plan.frame_count(self) -> Int { @stop_frame() + to_frames(ending_ms, @fps) }
+
+// The heel of the foot that stays planted during the step with this index.
+pub fn Plan.support(self, index: Int) -> Int {
+  if index == 0 { @scene.start } else { @steps[index - 1].to }
+}
 
 pub fn Plan.placement(self, foot: Foot, frame: Int) -> Placement {
   claim if result is :planted(heel) { @scene.room.is_safe(heel, heel + @scene.body.foot) }

@@ -9,6 +9,11 @@ pub fn level(length: Int, members: Str = `"start": 0`) -> Scene {
   parse("\{\"floor\": [\{\"to\": {length}}], {members}}")
 }
 
+// A clear floor that's crossed in one style.
+pub fn all_in(style: Style) -> Scene {
+  level(500, "\"styles\": [\{\"from\": 0, \"style\": \"{style.name}\"}]")
+}
+
 type Run = Int where 1 <= it <= 70
 type Rise = Int where -45 <= it <= 45
 type ToyHeight = Int where 0 <= it <= 45

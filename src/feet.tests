@@ -1,0 +1,74 @@
+import ./plan { FrameRate }
+import ./samples { Build, Pieces, all_in, generated, is_solid }
+
+fn Shoe.heel(self, body: Body) -> Point {
+  @ball.moved_turned(-F64(body.foot) * ball_share, 0.0, @pitch)
+}
+
+fn Shoe.toe(self, body: Body) -> Point {
+  @ball.moved_turned(F64(body.foot) * (1.0 - ball_share), 0.0, min(@pitch, 0.0))
+}
+
+test "a stride lands on the heel, goes flat and leaves from the toes" {
+  plan = Plan(all_in(:stride), 24)
+  shoes = animate_shoe(plan, :left)
+  landing = shoes[plan.steps[2].land_frame]
+  expect landing.heel(Body {}).distance(Point.at(plan.steps[2].to, 0)) < 0.001
+  expect landing.toe(Body {}).y > 5.0
+  expect shoes[plan.steps[3].lift_frame + 3].pitch == 0.0
+  leaving = shoes[plan.steps[4].lift_frame]
+  expect leaving.heel(Body {}).y > 5.0 and leaving.toe(Body {}).y == 0.0
+}
+
+test "on tiptoe, the heel never comes down" {
+  plan = Plan(all_in(:tiptoe), 24)
+  shoes = animate_shoe(plan, each(Foot.all))
+  expect shoes[plan.steps[1].lift_frame..].all(shoe => shoe.heel(Body {}).y > 5.0)
+}
+
+test "a trudge scuffs along, and a tiptoe steps high" {
+  highest = [Style.trudge, Style.stride, Style.tiptoe].map(style => {
+    animate_shoe(Plan(all_in(style), 24), :left).map(shoe => shoe.ball.y).max() else 0.0
+  })
+
+  expect highest[0] < 4.0 < highest[1] < 20.0 < highest[2]
+}
+
+test "a sole is never inside anything" (pieces: Pieces, build: Build?, fps: FrameRate) {
+  plan = Plan(generated(pieces, build), fps)
+  body = plan.scene.body
+  for foot in Foot.all {
+    for shoe in animate_shoe(plan, foot) {
+      for end in [shoe.heel(body), shoe.toe(body)] {
+        for share in [0.0, 0.25, 0.5, 0.75, 1.0] {
+          point = shoe.ball.toward(end, share)
+          expect not is_solid(plan.scene.room, point.x, point.y)
+        }
+      }
+    }
+  }
+}
+
+test "a foot comes down on its listed frame, and then doesn't slide" (
+  pieces: Pieces,
+  build: Build?,
+  fps: FrameRate,
+) {
+  plan = Plan(generated(pieces, build), fps)
+  body = plan.scene.body
+  for foot in Foot.all {
+    shoes = animate_shoe(plan, foot)
+    expect shoes.size == plan.frame_count()
+    for i, step in plan.steps {
+      if step.foot != foot { continue }
+      heel = Point.at(step.to, plan.scene.room.ground[step.to])
+      toe = heel.moved(F64(body.foot), 0.0)
+      last_down = plan.steps.get(i + 2)?.lift_frame else (shoes.size - 1)
+      for frame in step.land_frame - 1..=last_down {
+        shoe = shoes[frame]
+        is_down = min(shoe.heel(body).distance(heel), shoe.toe(body).distance(toe)) < 0.000001
+        expect is_down == (frame >= step.land_frame)
+      }
+    }
+  }
+}

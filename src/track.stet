@@ -1,0 +1,39 @@
+// A value that changes from frame to frame, given by its keyframes.
+import ./geometry { mix }
+
+// A key may fall between two frames.
+data Key { frame: F64, value: F64 }
+
+pub type Track { keys: List<Key> }
+
+pub fn Track.new(first_value: F64) -> Track {
+  Track { keys: [Key { frame: 0.0, value: first_value }] }
+}
+
+pub fn Track.add(edit self, frame: F64, value: F64) {
+  require frame > @keys[@keys.size - 1].frame
+
+  @keys.push(Key { frame, value })
+}
+
+// Keeps the latest value until this frame.
+pub fn Track.hold(edit self, frame: F64) { @add(frame, @keys[@keys.size - 1].value) }
+
+// Returns the value on each frame. `timing` shapes the change from one key to the next.
+pub fn Track.sample(self, frame_count: Size, timing: fn(F64) -> F64) -> List<F64> {
+  List.filled_by(frame_count, frame => {
+    passed = @keys.partition_point(key => key.frame <= F64(frame))
+    before = @keys[passed - 1]
+    after = @keys.get(passed) else return before.value
+    share = (F64(frame) - before.frame) / (after.frame - before.frame)
+    mix(before.value, after.value, timing(share))
+  })
+}
+
+test "a track passes through its keys, and keeps the last value" {
+  var track = Track(10.0)
+  track.hold(1.0)
+  track.add(3.0, 20.0)
+  expect track.sample(5, share => share) == [10.0, 10.0, 15.0, 20.0, 20.0]
+  expect track.sample(5, share => share * share) == [10.0, 10.0, 12.5, 20.0, 20.0]
+}
