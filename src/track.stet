@@ -37,3 +37,28 @@ test "a track passes through its keys, and keeps the last value" {
   expect track.sample(5, share => share) == [10.0, 10.0, 15.0, 20.0, 20.0]
   expect track.sample(5, share => share * share) == [10.0, 10.0, 12.5, 20.0, 20.0]
 }
+
+// The values within `radius` frames of this one.
+fn window(values: [F64], frame: Int, radius: Int) -> [F64] {
+  values[max(frame - radius, 0)..min(frame + radius + 1, values.size)]
+}
+
+pub fn smoothed(values: [F64], radius: Int) -> List<F64> {
+  List.filled_by(values.size, frame => {
+    near = window(values, frame, radius)
+    near.sum() / F64(near.size)
+  })
+}
+
+// A smooth curve that never goes above the limits. Each value that's averaged for a frame is the
+// lowest of a window that includes that frame.
+pub fn smoothed_below(limits: [F64], radius: Int) -> List<F64> {
+  lowest = List.filled_by(limits.size, frame => {
+    window(limits, frame, radius).min() else panic("a window holds its own frame")
+  })
+
+  smoothed(lowest, radius)
+}
+
+expect smoothed([0.0, 0.0, 6.0, 0.0], 1) == [0.0, 2.0, 2.0, 3.0]
+expect smoothed_below([9.0, 9.0, 9.0, 0.0, 9.0], 1) == [9.0, 6.0, 3.0, 0.0, 0.0]

@@ -1,0 +1,79 @@
+// Carries the hips along between the feet, no higher than both legs can reach.
+import ./feet { Shoe }
+import ./geometry { Point }
+import ./plan { Plan, to_frames }
+import ./rhythm { by_style, impact }
+import ./style { Style }
+import ./track { Track, smoothed, smoothed_below }
+
+// - `extension`: how straight the legs are, where 1 would lock the knees.
+// - `sag`: how far the hips sink after a landing, as a share of the leg.
+// - `caution`: how far they stay over the planted foot while the other swings, from 0 to 1.
+data Carriage { extension: F64, sag: F64, caution: F64 }
+
+table carriage(style: Style) -> Carriage {
+  :stride => Carriage { extension: 0.995, sag: 0.01, caution: 0.15 }
+  :trudge => Carriage { extension: 0.97, sag: 0.08, caution: 0.55 }
+  :tiptoe => Carriage { extension: 0.9, sag: 0.08, caution: 0.65 }
+}
+
+// How far the hips may be ahead of an ankle or behind it, as a share of the leg. Twice this has to
+// cover the longest step, and the roll of both shoes.
+const max_overhang = 0.8
+
+// Returns the position of the hips on every frame.
+pub fn animate_hips(plan: Plan, left: [Shoe], right: [Shoe]) -> List<Point> {
+  body = plan.scene.body
+  leg = F64(body.leg)
+  radius = to_frames(80, plan.fps)
+  extensions = by_style(plan, style => carriage(style).extension)
+  sags = by_style(plan, style => carriage(style).sag)
+  impacts = impact(plan)
+
+  var xs = smoothed(travel(plan), radius), limits = List<F64>()
+  for frame, edit x in xs {
+    a = left[frame].ankle(body)
+    b = right[frame].ankle(body)
+    x = x.clamp(max(a.x, b.x) - max_overhang * leg, min(a.x, b.x) + max_overhang * leg)
+    length = leg * extensions[frame]
+    sag = leg * sags[frame] * impacts[frame]
+    limits.push(min(top_of_leg(a, x, length), top_of_leg(b, x, length)) - sag)
+  }
+
+  heights = smoothed_below(limits, radius)
+  List.filled_by(xs.size, frame => Point { x: xs[frame], y: heights[frame] })
+}
+
+// The height of a leg of this length, from this ankle, whose top is at `x`.
+fn top_of_leg(ankle: Point, x: F64, length: F64) -> F64 {
+  ankle.y + (length * length - (x - ankle.x).powi(2)).sqrt()
+}
+
+// Where the hips would like to be along the room, on every frame.
+fn travel(plan: Plan) -> List<F64> {
+  over_foot = F64(plan.scene.body.foot) * 0.35
+  var track = Track(F64(plan.scene.start) + over_foot)
+  for i, step in plan.steps {
+    track.add(
+      F64(step.lift_frame),
+      between_feet(plan, step.style, plan.support(i), step.from) + over_foot,
+    )
+    track.add(
+      F64(step.land_frame),
+      between_feet(plan, step.style, plan.support(i), step.to) + over_foot,
+    )
+  }
+
+  track.sample(plan.frame_count(), share => share)
+}
+
+// While both feet are down, the hips favor the one that bears the weight through the swing. On
+// stairs, they also favor the lower one, whose leg has further to reach.
+fn between_feet(plan: Plan, style: Style, support: Int, other: Int) -> F64 {
+  body = plan.scene.body
+  ground = plan.scene.room.ground
+  apart = F64(other - support)
+  caution = carriage(style).caution * min(apart.abs(), F64(style.natural_stride(body)))
+  slope = F64(ground[support] - ground[other]) / F64(body.leg)
+  F64(support) + (apart - caution.copysign(apart) + slope * apart * 0.5) / 2.0
+}

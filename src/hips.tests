@@ -1,0 +1,55 @@
+import ./feet { animate_shoe }
+import ./plan { FrameRate }
+import ./samples { Build, Pieces, all_in, generated }
+import ./scene { parse }
+
+fn hips_of(plan: Plan) -> List<Point> {
+  animate_hips(plan, animate_shoe(plan, :left), animate_shoe(plan, :right))
+}
+
+fn legs_always_reach(plan: Plan) -> Bool {
+  body = plan.scene.body
+  hips = hips_of(plan)
+  [animate_shoe(plan, :left), animate_shoe(plan, :right)].all(shoes => {
+    List
+      .filled_by(hips.size, frame => hips[frame].distance(shoes[frame].ankle(body)))
+      .all(distance => distance <= F64(body.leg))
+  })
+}
+
+test "the hips rise as the feet pass, and dip as a foot lands" {
+  plan = Plan(all_in(each(Style.all)), 24)
+  hips = hips_of(plan)
+  step = plan.steps[3]
+  expect hips[(step.lift_frame + step.land_frame) / 2].y > hips[step.land_frame + 1].y + 2.0
+}
+
+test "the hips never go backward over a clear floor" {
+  hips = hips_of(Plan(all_in(each(Style.all)), 24))
+  for frame in 1..hips.size { expect hips[frame].x >= hips[frame - 1].x - 0.000001 }
+}
+
+test "the legs reach both ankles" (pieces: Pieces, build: Build?, fps: FrameRate) {
+  expect legs_always_reach(Plan(generated(pieces, build), fps))
+}
+
+test "the legs reach on steps that are both the longest and the steepest" {
+  style = each(Style.all).name
+  height = each(-40, 0, 40)
+  foot = each(5, 24, 90)
+  scene = parse("""
+    \{
+      "floor": [\{"to": 192}, \{"to": {288 + foot}, "height": {height}}],
+      "forbidden": [
+        \{"from": {foot}, "to": 96, "height": 40},
+        \{"from": {96 + foot}, "to": 192},
+        \{"from": {192 + foot}, "to": 288, "height": 40}
+      ],
+      "body": \{"foot": {foot}},
+      "styles": [\{"from": 0, "style": "{style}"}]
+    }
+    """)
+  plan = Plan(scene, each(1, 24, 120))
+  expect plan.steps.map(step => step.to) == [96, 192, 288, 288]
+  expect legs_always_reach(plan)
+}

@@ -1,0 +1,26 @@
+// Curves that follow the steps, with a value for each frame, for the body to move by.
+import ./geometry { ease }
+import ./plan { Plan }
+import ./style { Style, style_at }
+import ./track { Track }
+
+// A style's value, which changes gradually during the first step in a new style.
+pub fn by_style(plan: Plan, value: fn(Style) -> F64) -> List<F64> {
+  var track = Track(value(style_at(plan.scene.styles, plan.scene.start)))
+  for step in plan.steps { track.add(F64(step.land_frame), value(step.style)) }
+
+  track.sample(plan.frame_count(), ease)
+}
+
+// This is 1 just after a landing, as the foot takes the weight. It's 0 as the feet pass each other,
+// and at rest.
+pub fn impact(plan: Plan) -> List<F64> {
+  var track = Track(0.0)
+  for step in plan.steps {
+    track.add(step.frame_at(0.6), 0.0)
+    track.add(step.frame_at(1.15), 1.0)
+  }
+
+  if plan.steps.last() is some(last) { track.add(last.frame_at(2.0), 0.0) }
+  track.sample(plan.frame_count(), ease)
+}
