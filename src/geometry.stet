@@ -19,6 +19,11 @@ pub fn Point.moved_turned(self, dx: F64, dy: F64, degrees: F64) -> Point {
   @moved(dx * cos + dy * sin, dy * cos - dx * sin)
 }
 
+// The far end of a limb that hangs from this point, swung forward by this angle.
+pub fn Point.hanging(self, length: F64, degrees: F64) -> Point {
+  @moved_turned(0.0, -length, -degrees)
+}
+
 pub fn mix(from: F64, to: F64, share: F64) -> F64 { from + (to - from) * share }
 
 // Goes from 0 to 1 as `share` does, but starts and ends at rest.

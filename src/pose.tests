@@ -1,0 +1,44 @@
+import ./plan { FrameRate }
+import ./samples { Build, Pieces, all_in, generated }
+
+fn spans(from: Point, to: Point, limb: Int) -> Bool {
+  (from.distance(to) - F64(limb) / 2.0).abs() < 0.001
+}
+
+test "no limb stretches or shrinks" (pieces: Pieces, build: Build?, fps: FrameRate) {
+  plan = Plan(generated(pieces, build), fps)
+  body = plan.scene.body
+  for pose in animate(plan) {
+    for leg in [pose.left_leg, pose.right_leg] {
+      expect spans(pose.hip, leg.knee, body.leg) and spans(leg.knee, leg.ankle, body.leg)
+    }
+
+    for arm in [pose.left_arm, pose.right_arm] {
+      expect spans(pose.shoulder, arm.elbow, body.arm) and spans(arm.elbow, arm.hand, body.arm)
+    }
+  }
+}
+
+test "whichever foot is ahead, the other side's arm is ahead" (pieces: Pieces, build: Build?) {
+  for pose in animate(Plan(generated(pieces, build), 24)) {
+    left_foot_lead = pose.left_leg.shoe.ball.x - pose.right_leg.shoe.ball.x
+    if left_foot_lead.abs() < 0.001 { continue }
+    expect (pose.right_arm.elbow.x - pose.left_arm.elbow.x) * left_foot_lead > 0.0
+    expect (pose.right_arm.hand.x - pose.left_arm.hand.x) * left_foot_lead > 0.0
+  }
+}
+
+test "a knee bends forward" {
+  for pose in animate(Plan(all_in(each(Style.all)), 24)) {
+    expect pose.left_leg.knee.x > (pose.hip.x + pose.left_leg.ankle.x) / 2.0
+  }
+}
+
+test "a stride is upright, a trudge stoops, and a tiptoe holds its hands up" {
+  stride = animate(Plan(all_in(:stride), 24))
+  trudge = animate(Plan(all_in(:trudge), 24))
+  tiptoe = animate(Plan(all_in(:tiptoe), 24))
+  expect stride.all(pose => pose.lean.abs() < 5.0)
+  expect trudge.all(pose => pose.lean > 15.0 and pose.left_arm.hand.y < pose.hip.y)
+  expect tiptoe.all(pose => pose.left_arm.hand.y > pose.hip.y)
+}
