@@ -17,4 +17,7 @@ pub fn Body.reach(self) -> Int { @leg * 6 / 5 }
 // The most that a step can climb, descend or pass over.
 pub fn Body.lift(self) -> Int { @leg / 2 }
 
+// About how much room the figure takes, with its hat. The picture is scaled to this.
+pub fn Body.stature(self) -> Int { max(@leg + @torso + @head * 2, max(@arm, @foot) * 3 / 2) }
+
 expect Body {}.reach() == 96 and Body {}.lift() == 40

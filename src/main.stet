@@ -3,17 +3,19 @@ import cli
 import io
 import system
 import ./footfalls { footfalls_csv }
+import ./picture { draw }
 import ./plan { FrameRate, Plan }
 import ./scene { InvalidScene, parse }
 
 // Plans a jester's footsteps across the room that SCENE describes in JSON.
 data Options {
   scene: cli.File,
+  out: cli.File,         // save the animated SVG here
   footfalls: cli.File?,  // save the list of footfalls here, and don't print it
   fps: FrameRate = 24,   // frames per second
 }
 
-Options is cli.Cli { scene as "SCENE" }
+Options is cli.Cli { scene as "SCENE", out as "-o --out" }
 
 const stopped_at_gap: u8 = 1
 const bad_input: u8 = 2
@@ -39,14 +41,33 @@ data Overwrite { message: Text }
 
 fn read_plan(options: Options) -> Plan {
   source = io.read(options.scene.path())
-  if options.footfalls is some(list) and io.is_same_file(list.path(), options.scene.path()) {
-    fail Overwrite { message: "--footfalls would overwrite the scene" }
-  }
-
+  check_outputs(options)
   Plan(parse(source), options.fps)
 }
 
+fn check_outputs(options: Options) {
+  if would_overwrite(options.out, options.scene) {
+    fail Overwrite { message: "--out would overwrite the scene" }
+  }
+
+  list = options.footfalls else return
+  if would_overwrite(list, options.scene) {
+    fail Overwrite { message: "--footfalls would overwrite the scene" }
+  }
+
+  if would_overwrite(list, options.out) {
+    fail Overwrite { message: "--footfalls would overwrite the picture" }
+  }
+}
+
+// The second test is for a file that doesn't exist yet.
+fn would_overwrite(output: cli.File, other: cli.File) -> Bool {
+  io.is_same_file(output.path(), other.path())
+    or (io.is_within(output.path(), other.path()) and io.is_within(other.path(), output.path()))
+}
+
 fn write_results(options: Options, plan: Plan) {
+  io.save_or_print(options.out.path(), add => add(draw(plan)))
   io.save_or_print(options.footfalls?.path(), add => add(footfalls_csv(plan)))
 }
 

@@ -1,0 +1,37 @@
+import ./samples { level }
+import ./scene { parse }
+
+fn drawn(scene: Scene) -> Text { draw_scenery(Plan(scene, 24), 50).xml() }
+
+test "the floor is drawn with its stairs" {
+  expect drawn(parse(`{"floor": [{"to": 100}, {"to": 160, "height": 30, "steps": 2}]}`))
+    .contains(`id="floor" d="M-50 0H100V-15H130V-30H160H210"`)
+}
+
+test "a toy fills its spot, and a board lies along the floor" {
+  svg = drawn(
+    level(300, `"forbidden": [{"from": 50, "to": 70, "height": 12}, {"from": 150, "to": 180}]`)
+  )
+  expect svg.contains(`class="toy" x="50" y="-12" width="20" height="12"`)
+  expect svg.contains(`class="board" d="M150 0H180"`)
+}
+
+test "each footprint has its foot and its frame" {
+  svg = drawn(level(160))
+  expect svg.count(`class="footprint"`) == 3
+  expect [">L 24<", ">R 36<", ">L 48<"].all(label => svg.contains(label))
+}
+
+test "a gap is marked, and only if there is one" {
+  svg = drawn(level(300, `"forbidden": [{"from": 100, "to": 180}]`))
+  expect svg.contains(`id="gap" transform="translate(100 0) scale(1.0000)"`)
+  expect svg.contains(`width="80"`)
+    and svg.contains("gap of 80 cm")
+    and svg.contains("too far to step")
+  expect not drawn(level(300)).contains(`id="gap"`)
+}
+
+test "a spot's name can't break the picture" {
+  expect drawn(level(300, `"forbidden": [{"from": 50, "to": 70, "name": "<b>&\u0001"}]`))
+    .contains(">&lt;b&gt;&amp;\u{fffd}</text>")
+}
