@@ -1,7 +1,9 @@
 // Puts the SVG file together.
 import markup
+import ./jester { draw_jester }
 import ./plan { Plan }
 import ./scenery { draw_scenery }
+import ./svg { Film }
 
 pub fn draw(plan: Plan) -> Text {
   room = plan.scene.room
@@ -10,7 +12,7 @@ pub fn draw(plan: Plan) -> Text {
   picture: Html = """
     <svg xmlns="http://www.w3.org/2000/svg" viewBox="0 {-top} {room.length()} {top + margin}" font-family="Georgia, serif" text-anchor="middle">
     <title>Footsteps With Character</title>
-    {draw_scenery(plan, margin)}</svg>
+    {draw_scenery(plan, margin)}{draw_jester(plan, Film { frame_count: plan.frame_count(), fps: plan.fps })}</svg>
 
     """
   picture.xml()

@@ -1,4 +1,7 @@
-// Writing numbers for SVG. A unit is a centimeter, and y points down, so heights are negated.
+// Numbers and animations in SVG. A unit is a centimeter, and y points down, so heights are negated.
+import markup
+import ./geometry { Point }
+import ./plan { FrameRate }
 
 // Rounds to a tenth of a millimeter, and drops needless zeros.
 pub fn number(value: F64) -> Text {
@@ -9,3 +12,70 @@ pub fn number(value: F64) -> Text {
 }
 
 expect [1.0, -0.001, 2.346, -100000.5].map(number) == ["1", "0", "2.35", "-100000.5"]
+
+pub fn coordinates(points: [Point]) -> List<F64> { points.flat_map(point => [point.x, -point.y]) }
+
+pub fn numbers(values: [F64]) -> Text { values.map(number).join(" ") }
+
+pub table Channel | opening: Str {
+  translate       | `animateTransform attributeName="transform" type="translate"`
+  rotate          | `animateTransform attributeName="transform" type="rotate"`
+  scale           | `animateTransform attributeName="transform" type="scale"`
+  points          | `animate attributeName="points"`
+}
+
+// The length and the speed of the animation, which all of its parts share.
+pub data Film { frame_count: Size, fps: FrameRate }
+
+// Shows each frame's values in turn, and loops. Nothing is blended between frames, since a blend
+// could cut the corner of a toy.
+fn Film.animation(self, channel: Channel, values: fn(Int) -> List<F64>) -> Html {
+  frames = List.filled_by(@frame_count, frame => numbers(values(frame))).join(";")
+  seconds = (F64(@frame_count) / F64(@fps)).to_fixed(6)
+
+  // Html can't tell that `values` is harmless. All that goes in here is numbers and constants.
+  markup.any_html(
+    "<{channel.opening} calcMode=\"discrete\" dur=\"{seconds}s\" repeatCount=\"indefinite\" values=\"{frames}\"/>"
+  )
+}
+
+// Each of these also gives the first frame as a plain attribute, for viewers that don't animate.
+fn Film.transformed(self, channel: Channel, values: fn(Int) -> List<F64>, content: Html) -> Html {
+  """
+    <g transform="{channel.name}({numbers(values(0))})">{@animation(channel, values)}
+    {content}</g>
+    """
+}
+
+pub fn Film.moved(self, to: fn(Int) -> Point, content: Html) -> Html {
+  @transformed(:translate, frame => coordinates([to(frame)]), content)
+}
+
+pub fn Film.turned(self, degrees: fn(Int) -> F64, content: Html) -> Html {
+  @transformed(:rotate, frame => [degrees(frame)], content)
+}
+
+pub fn Film.stretched(self, height: fn(Int) -> F64, content: Html) -> Html {
+  @transformed(:scale, frame => [1.0, height(frame)], content)
+}
+
+pub fn Film.line(
+  self,
+  id: Literal,
+  color: Str,
+  width: F64,
+  joints: fn(Int) -> List<Point>,
+) -> Html {
+  animation = @animation(:points, frame => coordinates(joints(frame)))
+  """
+    <polyline id="{id}" points="{numbers(coordinates(joints(0)))}" fill="none" stroke="{color}" stroke-width="{number(width)}">{animation}</polyline>
+
+    """
+}
+
+test "an animation has one value for each frame" {
+  expect Film { frame_count: 3, fps: 24 }.moved(frame => Point.at(frame, 5), "").text() == """
+    <g transform="translate(0 -5)"><animateTransform attributeName="transform" type="translate" calcMode="discrete" dur="0.125000s" repeatCount="indefinite" values="0 -5;1 -5;2 -5"/>
+    </g>
+    """
+}

@@ -1,0 +1,145 @@
+// Dresses the poses as a jester. Each rigid part is drawn once, for a body of the default
+// proportions, and is then scaled to the real one and moved from frame to frame.
+import markup
+import ./body { Body }
+import ./feet { ankle_height }
+import ./plan { Foot, Plan, to_frames }
+import ./pose { Pose, animate }
+import ./svg { Film, number }
+
+const torso_art: Html = """
+  <path d="M-7-51C-15-42-12-24-10-13L-15 9l7-7 3 11 5-10V-52z" fill="#1b8f9b"/>
+  <path d="M7-51C16-42 15-24 11-13L16 9l-7-7-3 11-6-10V-52z" fill="#dd3b4a"/>
+  <path d="M-11-15h23v5h-23z" fill="#43303a"/><path d="M7-16h6v7H7z" fill="#f7c531"/>
+  """
+
+const collar_art: Html = """
+  <path d="M-8-54l-10 13 11-3 1 10 7-9 7 9 1-10 10 3L8-54z" fill="#f7c531"/>
+  """
+
+const face_art: Html = """
+  <circle cx="2" cy="-14" r="15" fill="#f6c9a2"/>
+  <path d="M14-18q13 2 12 6t-11 2z" fill="#eea582"/>
+  <circle cx="2" cy="-10" r="3.4" fill="#f2a08f"/><circle cx="-7" cy="-14" r="3" fill="#eeb38a"/>
+  <ellipse cx="9.5" cy="-18" rx="3.2" ry="4" fill="#fff"/><circle cx="10.8" cy="-17.6" r="1.8" fill="#33242c"/>
+  """
+
+const mouth_art: Html =
+  `<path d="M-4.5-2Q0 0 4.5-1.5Q1 6-4.5-2z" fill="#8e2230" stroke="#8e2230" stroke-width=".8"/>`
+
+const cap_art: Html = `<path d="M-14-15Q-3-26 15-24l-2-6Q-4-33-15-22z" fill="#f7c531"/>`
+
+// A point of the hat is drawn about its root, so that it can flop.
+const back_point_art: Html = """
+  <path d="M9-4C2-20-20-20-27 2C-19-7-11-4-7 6z" fill="#1b8f9b"/><circle cx="-27" cy="4" r="3.4" fill="#f0b014"/>
+  """
+
+const top_point_art: Html = """
+  <path d="M8 2C10-16 0-28-14-26C-7-21-6-11-9 2z" fill="#8a55b3"/><circle cx="-16" cy="-26" r="3.4" fill="#f0b014"/>
+  """
+
+const front_point_art: Html = """
+  <path d="M-8 0C-4-20 16-24 25-7C17-12 10-8 7 2z" fill="#dd3b4a"/><circle cx="26" cy="-5" r="3.4" fill="#f0b014"/>
+  """
+
+// Both halves of a shoe are drawn about the ball of the foot, where it bends.
+const heel_art: Html =
+  `<path d="M0 0H-14Q-16.5-.5-15-4L-15-13l4 2.5 4.5-3Q-6-6 0-4.5Q2.5-2.5 0 0z"/>`
+
+const toe_art: Html = """
+  <path d="M-1 0Q10 1 7.8-8.5Q5-3.5-1-4.8z"/><circle cx="6.3" cy="-9" r="1.9" fill="#f0b014"/>
+  """
+
+// The jester faces right, so its left side is the far one, and is in shade.
+data Motley { hose: Text, sleeve: Text, shoe: Text, glove: Text }
+
+table motley(side: Foot) -> Motley {
+  :left  => Motley { hose: "#14707a", sleeve: "#a52836", shoe: "#0d4f57", glove: "#e2ab80" }
+  :right => Motley { hose: "#c22f3e", sleeve: "#2bb0bd", shoe: "#8e2230", glove: "#f6c9a2" }
+}
+
+pub fn draw_jester(plan: Plan, film: Film) -> Html {
+  poses = animate(plan)
+  body = plan.scene.body
+  parts = Html.join([
+    arm(film, body, poses, :left),
+    leg(film, body, poses, :left),
+    leg(film, body, poses, :right),
+    on_torso(film, body, poses, torso_art),
+    arm(film, body, poses, :right),
+    on_torso(film, body, poses, collar_art),
+    head(film, body, poses),
+  ])
+  "<g id=\"jester\" stroke-linecap=\"round\" stroke-linejoin=\"round\">{parts}</g>\n"
+}
+
+fn scaled(across: F64, up: F64, art: Html) -> Html {
+  "<g transform=\"scale({across.to_fixed(4)} {up.to_fixed(4)})\">{art}</g>"
+}
+
+fn leg(film: Film, body: Body, poses: [Pose], side: Foot) -> Html {
+  legs = poses.map(pose => if side is :left { pose.left_leg } else { pose.right_leg })
+  colors = motley(side)
+  hose = film.line(
+    if side is :left { "left-leg" } else { "right-leg" },
+    colors.hose,
+    ankle_height(body),
+    frame => [poses[frame].hip, legs[frame].knee, legs[frame].ankle],
+  )
+
+  length = F64(body.foot) / F64(Body {}.foot)
+  height = ankle_height(body) / ankle_height(Body {})
+  heel = film.turned(frame => legs[frame].shoe.pitch, scaled(length, height, heel_art))
+  toe = film.turned(frame => min(legs[frame].shoe.pitch, 0.0), scaled(length, height, toe_art))
+  shoe = film.moved(frame => legs[frame].shoe.ball, Html.join([heel, toe]))
+  "{hose}<g id=\"{side.name}-shoe\" fill=\"{colors.shoe}\">{shoe}</g>\n"
+}
+
+fn arm(film: Film, body: Body, poses: [Pose], side: Foot) -> Html {
+  arms = poses.map(pose => if side is :left { pose.left_arm } else { pose.right_arm })
+  colors = motley(side)
+  width = F64(body.arm + body.torso) * 0.062
+  sleeve = film.line(
+    if side is :left { "left-arm" } else { "right-arm" },
+    colors.sleeve,
+    width,
+    frame => [poses[frame].shoulder, arms[frame].elbow, arms[frame].hand],
+  )
+
+  glove: Html = "<circle r=\"{number(width * 0.72)}\" fill=\"{colors.glove}\"/>"
+  Html.join([sleeve, film.moved(frame => arms[frame].hand, glove)])
+}
+
+fn on_torso(film: Film, body: Body, poses: [Pose], art: Html) -> Html {
+  size = F64(body.torso) / F64(Body {}.torso)
+  film.moved(
+    frame => poses[frame].hip,
+    film.turned(frame => poses[frame].lean, scaled(size, size, art)),
+  )
+}
+
+fn head(film: Film, body: Body, poses: [Pose]) -> Html {
+  mouth = film.stretched(frame => poses[frame].smile, mouth_art)
+  back = film.turned(frame => -flop(film, body, poses, frame), back_point_art)
+  top = film.turned(frame => -flop(film, body, poses, frame) * 0.7, top_point_art)
+  front = film.turned(frame => flop(film, body, poses, frame), front_point_art)
+  art: Html = """
+    {face_art}<g transform="translate(8.5 -6.5)">{mouth}</g>
+    <g transform="translate(-1 -27)">{top}</g><g transform="translate(-7 -24)">{back}</g>
+    <g transform="translate(6 -27)">{front}</g>{cap_art}
+    """
+
+  size = F64(body.head) / F64(Body {}.head)
+  film.moved(
+    frame => poses[frame].neck,
+    film.turned(frame => poses[frame].nod, scaled(size, size, art)),
+  )
+}
+
+// The hat's points trail behind the head: they droop just after it rises, and lift as it falls.
+// Returns the droop in degrees.
+fn flop(film: Film, body: Body, poses: [Pose], frame: Int) -> F64 {
+  lately = poses[max(frame - to_frames(40, film.fps), 0)].neck.y
+  earlier = poses[max(frame - to_frames(170, film.fps), 0)].neck.y
+  20.0 * ((lately - earlier) / F64(body.leg) * 10.0).tanh()
+}

@@ -1,0 +1,43 @@
+import ./samples { level }
+
+// The values of the first animation after this id, one for each frame.
+fn frames_of(svg: Str, id: Str) -> List<Text> {
+  (_, some(element)) = svg.cut_text("id=\"{id}\"") else panic("no such id")
+  (_, some(values)) = element.cut_text(`values="`) else panic("no animation")
+  values.cut('"').0.split(';').map(value => "{value}")
+}
+
+fn drawn(plan: Plan) -> Text {
+  draw_jester(plan, Film { frame_count: plan.frame_count(), fps: plan.fps }).xml()
+}
+
+test "every moving part has a value for each frame" {
+  plan = Plan(level(160), 24)
+  svg = drawn(plan)
+  part = each("left-leg", "right-leg", "left-arm", "right-arm", "left-shoe", "right-shoe")
+  expect frames_of(svg, part).size == 91
+  expect svg.count(`dur="3.791667s"`) == svg.count("<animate")
+}
+
+test "each shoe is drawn on its foothold from the frame that's listed" {
+  plan = Plan(level(171, `"styles": [{"from": 0, "style": "tiptoe"}]`), 24)
+  svg = drawn(plan)
+  expect plan.steps.map(step => step.to) == [49, 98, 147, 147]
+  for step in plan.steps {
+    balls = frames_of(svg, "{step.foot.name}-shoe")
+    expect balls.find("{step.to + 15}.84 0") == step.land_frame
+  }
+}
+
+test "each leg is drawn down to its own shoe, and the other side's hand leads" {
+  plan = Plan(level(300), 24)
+  svg = drawn(plan)
+  frame = plan.steps[2].land_frame
+  end_x = ["left-leg", "right-leg", "left-arm", "right-arm"].map(id => {
+    frames_of(svg, id)[frame].split(' ').get(4)?.to_float() else panic("a limb has three joints")
+  })
+
+  expect F64(plan.steps[2].to) < end_x[0] < F64(plan.steps[2].to + 24)
+  expect F64(plan.steps[1].to) < end_x[1] < F64(plan.steps[1].to + 24)
+  expect end_x[3] > end_x[2]
+}
