@@ -1,18 +1,24 @@
 // Puts the SVG file together.
 import markup
+import ./camera { Camera, picture_height, picture_width }
+import ./geometry { Point }
 import ./jester { draw_jester }
 import ./plan { Plan }
 import ./scenery { draw_scenery }
-import ./svg { Film }
+import ./svg { Film, number }
 
 pub fn draw(plan: Plan) -> Text {
-  room = plan.scene.room
-  margin = plan.scene.body.stature() * 3 / 2
-  top = room.highest(0, room.length()) + margin
+  film = Film { frame_count: plan.frame_count(), fps: plan.fps }
+  camera = Camera.following(plan)
+  margin = camera.width.ceil().to_int() else panic("the view is a few statures wide")
+  world = Html.join([draw_scenery(plan, margin), draw_jester(plan, film)])
+  view =
+    film.moved(frame => Point { x: -camera.corners[frame].x, y: -camera.corners[frame].y }, world)
   picture: Html = """
-    <svg xmlns="http://www.w3.org/2000/svg" viewBox="0 {-top} {room.length()} {top + margin}" font-family="Georgia, serif" text-anchor="middle">
+    <svg xmlns="http://www.w3.org/2000/svg" width="{picture_width}" height="{picture_height}" viewBox="0 0 {number(camera.width)} {number(camera.height)}" font-family="Georgia, serif" text-anchor="middle">
     <title>Footsteps With Character</title>
-    {draw_scenery(plan, margin)}{draw_jester(plan, Film { frame_count: plan.frame_count(), fps: plan.fps })}</svg>
+    <g id="camera">{view}</g>
+    </svg>
 
     """
   picture.xml()

@@ -1,0 +1,46 @@
+// Chooses the part of the room that's in the picture. It pans only if the room doesn't fit.
+import ./geometry { Point }
+import ./plan { Plan, to_frames }
+import ./track { Track, smoothed }
+
+// `corners` has the top left corner of the view on each frame.
+pub data Camera { width: F64, height: F64, corners: List<Point> }
+
+pub const picture_width = 1200
+pub const picture_height = 540
+
+pub fn Camera.following(plan: Plan) -> Camera {
+  scene = plan.scene
+  stature = F64(scene.body.stature())
+  height = stature * 1.8
+  width = height * F64(picture_width) / F64(picture_height)
+
+  // The wall shows on both sides of the room, and there's more where a gap's label may need it.
+  left_end = -stature * 0.4
+  right_end = F64(scene.room.length()) + stature * (if plan.gap is none { 0.4 } else { 0.9 })
+  slack = right_end - left_end - width
+
+  xs = follow(plan, heel => heel)
+  floors = follow(plan, heel => scene.room.ground[heel])
+  corners = List.filled_by(xs.size, frame => Point {
+    x: if slack < 0.0 {
+      left_end + slack / 2.0
+    } else {
+      (xs[frame] - width * 0.36).clamp(left_end, left_end + slack)
+    },
+    y: floors[frame] + height * 0.78,
+  })
+
+  Camera { width, height, corners }
+}
+
+// Glides through a measure of each foothold. Following the body would make the picture bob.
+fn follow(plan: Plan, measure: fn(Int) -> Int) -> List<F64> {
+  var track = Track(F64(measure(plan.scene.start)))
+  for i, step in plan.steps {
+    if i == 0 { track.hold(F64(step.lift_frame)) }
+    track.add(F64(step.land_frame), F64(measure(plan.support(i)) + measure(step.to)) / 2.0)
+  }
+
+  smoothed(track.sample(plan.frame_count(), share => share), to_frames(500, plan.fps))
+}
