@@ -21,15 +21,28 @@ pub fn Landing.cost_from(self, heel: Int, height: Int) -> Int {
   error * error + @crowding
 }
 
-// A foot that only just misses a toy or an edge looks like luck, so some space is preferred.
+// A foot that only just misses a toy or an edge looks like luck, so some space is preferred. The
+// toes want more before a tall toy, since the shin leans forward over them.
 fn crowding(scene: Scene, heel: Int) -> Int {
   wanted = scene.body.leg / 6
   toe = heel + scene.body.foot
+  wanted_ahead = wanted + toy_ahead(scene, toe) / 3
   var behind = 0, ahead = 0
   while behind < wanted and is_clear_across(scene, heel - behind) { behind += 1 }
-  while ahead < wanted and is_clear_across(scene, toe + ahead) { ahead += 1 }
+  while ahead < wanted_ahead and is_clear_across(scene, toe + ahead) { ahead += 1 }
 
-  (wanted - behind).pow(2) + (wanted - ahead).pow(2)
+  3 * ((wanted - behind).pow(2) + (wanted_ahead - ahead).pow(2))
+}
+
+// The height of the tallest toy that's just beyond the toes, up to what a foot can pass over.
+fn toy_ahead(scene: Scene, toe: Int) -> Int {
+  room = scene.room
+  var tallest = 0
+  for x in toe..min(toe + scene.body.leg / 3, room.length()) {
+    tallest = max(tallest, room.skyline[x] - room.ground[x])
+  }
+
+  min(tallest, scene.body.lift())
 }
 
 fn is_clear_across(scene: Scene, x: Int) -> Bool { scene.room.is_foothold(x - 1, x + 1) }

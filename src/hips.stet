@@ -1,8 +1,8 @@
 // Carries the hips along between the feet, no higher than both legs can reach.
 import ./feet { Shoe }
-import ./geometry { Point }
-import ./plan { Plan, to_frames }
-import ./rhythm { by_style, impact }
+import ./geometry { Point, mix }
+import ./plan { Plan, Step, to_frames }
+import ./rhythm { by_step, by_style, impact }
 import ./style { Style }
 import ./track { Track, smoothed, smoothed_below }
 
@@ -11,8 +11,10 @@ import ./track { Track, smoothed, smoothed_below }
 // - `caution`: how far they stay over the planted foot while the other swings, from 0 to 1.
 data Carriage { extension: F64, sag: F64, caution: F64 }
 
+const straight = 0.995
+
 table carriage(style: Style) -> Carriage {
-  :stride => Carriage { extension: 0.995, sag: 0.01, caution: 0.15 }
+  :stride => Carriage { extension: straight, sag: 0.01, caution: 0.15 }
   :trudge => Carriage { extension: 0.97, sag: 0.08, caution: 0.55 }
   :tiptoe => Carriage { extension: 0.9, sag: 0.08, caution: 0.65 }
 }
@@ -29,19 +31,26 @@ pub fn animate_hips(plan: Plan, left: [Shoe], right: [Shoe]) -> List<Point> {
   extensions = by_style(plan, style => carriage(style).extension)
   sags = by_style(plan, style => carriage(style).sag)
   impacts = impact(plan)
+  straddles = by_step(plan, 0.0, step => straddle(plan, step))
 
   var xs = smoothed(travel(plan), radius), limits = List<F64>()
   for frame, edit x in xs {
     a = left[frame].ankle(body)
     b = right[frame].ankle(body)
     x = x.clamp(max(a.x, b.x) - max_overhang * leg, min(a.x, b.x) + max_overhang * leg)
-    length = leg * extensions[frame]
-    sag = leg * sags[frame] * impacts[frame]
+    length = leg * mix(extensions[frame], straight, straddles[frame])
+    sag = leg * sags[frame] * impacts[frame] * (1.0 - straddles[frame])
     limits.push(min(top_of_leg(a, x, length), top_of_leg(b, x, length)) - sag)
   }
 
   heights = smoothed_below(limits, radius)
   List.filled_by(xs.size, frame => Point { x: xs[frame], y: heights[frame] })
+}
+
+// How much of a hurdle a step has, from 0 to 1. Astride a toy, the figure stands tall and midway
+// between its feet, since a crouch would put its back knee through the toy.
+fn straddle(plan: Plan, step: Step) -> F64 {
+  min(F64(plan.scene.hurdle(step.from, step.to)) / (F64(plan.scene.body.leg) * 0.25), 1.0)
 }
 
 // The height of a leg of this length, from this ankle, whose top is at `x`.
@@ -56,12 +65,9 @@ fn travel(plan: Plan) -> List<F64> {
   for i, step in plan.steps {
     track.add(
       F64(step.lift_frame),
-      between_feet(plan, step.style, plan.support(i), step.from) + over_foot,
+      between_feet(plan, step, plan.support(i), step.from) + over_foot,
     )
-    track.add(
-      F64(step.land_frame),
-      between_feet(plan, step.style, plan.support(i), step.to) + over_foot,
-    )
+    track.add(F64(step.land_frame), between_feet(plan, step, plan.support(i), step.to) + over_foot)
   }
 
   track.sample(plan.frame_count(), share => share)
@@ -69,11 +75,12 @@ fn travel(plan: Plan) -> List<F64> {
 
 // While both feet are down, the hips favor the one that bears the weight through the swing. On
 // stairs, they also favor the lower one, whose leg has further to reach.
-fn between_feet(plan: Plan, style: Style, support: Int, other: Int) -> F64 {
+fn between_feet(plan: Plan, step: Step, support: Int, other: Int) -> F64 {
   body = plan.scene.body
   ground = plan.scene.room.ground
   apart = F64(other - support)
-  caution = carriage(style).caution * min(apart.abs(), F64(style.natural_stride(body)))
+  caution = carriage(step.style).caution * (1.0 - straddle(plan, step))
+    * min(apart.abs(), F64(step.style.natural_stride(body)))
   slope = F64(ground[support] - ground[other]) / F64(body.leg)
   F64(support) + (apart - caution.copysign(apart) + slope * apart * 0.5) / 2.0
 }

@@ -7,8 +7,8 @@ const blocked = `{"floor": [{"to": 300}], "forbidden": [{"from": 92, "to": 200}]
 
 const stair_footfalls = """
   frame,seconds,foot,style,x,height
-  24,1.000,left,stride,67,0
-  46,1.917,right,tiptoe,100,10
+  24,1.000,left,stride,66,0
+  46,1.917,right,tiptoe,104,10
   68,2.833,left,tiptoe,136,10
   90,3.750,right,tiptoe,136,10
 

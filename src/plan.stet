@@ -109,9 +109,7 @@ fn foot_for(step_index: Int) -> Foot {
 
 // Passing over a toy takes longer: half as long again for the tallest that the figure can manage.
 fn swing_ms(scene: Scene, style: Style, from: Int, to: Int) -> Int {
-  room = scene.room
-  hurdle = room.highest(from, to + scene.body.foot) - max(room.ground[from], room.ground[to])
-  style.swing_ms + style.swing_ms * hurdle / scene.body.leg
+  style.swing_ms + style.swing_ms * scene.hurdle(from, to) / scene.body.leg
 }
 
 // Rounds to the nearest frame.

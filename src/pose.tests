@@ -1,5 +1,5 @@
 import ./plan { FrameRate }
-import ./samples { Build, Pieces, all_in, generated }
+import ./samples { Build, Pieces, all_in, generated, is_solid, level }
 
 fn spans(from: Point, to: Point, limb: Int) -> Bool {
   (from.distance(to) - F64(limb) / 2.0).abs() < 0.001
@@ -41,4 +41,21 @@ test "a stride is upright, a trudge stoops, and a tiptoe holds its hands up" {
   expect stride.all(pose => pose.lean.abs() < 5.0)
   expect trudge.all(pose => pose.lean > 15.0 and pose.left_arm.hand.y < pose.hip.y)
   expect tiptoe.all(pose => pose.left_arm.hand.y > pose.hip.y)
+}
+
+test "the shins clear a toy that has open floor around it" {
+  style = each(Style.all).name
+  from = 200 + 8 * each(0..5)
+  scene = level(
+    500,
+    "\"forbidden\": [\{\"from\": {from}, \"to\": {from + 25}, \"height\": 30}], \"styles\": [\{\"from\": 0, \"style\": \"{style}\"}]",
+  )
+  for pose in animate(Plan(scene, 24)) {
+    for leg in [pose.left_leg, pose.right_leg] {
+      for tenth in 0..=10 {
+        point = leg.ankle.toward(leg.knee, F64(tenth) / 10.0)
+        expect not is_solid(scene.room, point.x, point.y)
+      }
+    }
+  }
 }

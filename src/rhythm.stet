@@ -1,13 +1,18 @@
 // Curves that follow the steps, with a value for each frame, for the body to move by.
 import ./geometry { ease }
-import ./plan { Plan }
+import ./plan { Plan, Step }
 import ./style { Style, style_at }
 import ./track { Track }
 
 // A style's value, which changes gradually during the first step in a new style.
 pub fn by_style(plan: Plan, value: fn(Style) -> F64) -> List<F64> {
-  var track = Track(value(style_at(plan.scene.styles, plan.scene.start)))
-  for step in plan.steps { track.add(F64(step.land_frame), value(step.style)) }
+  by_step(plan, value(style_at(plan.scene.styles, plan.scene.start)), step => value(step.style))
+}
+
+// Moves from the opening value to each step's own, which it reaches as that step lands.
+pub fn by_step(plan: Plan, opening: F64, value: fn(Step) -> F64) -> List<F64> {
+  var track = Track(opening)
+  for step in plan.steps { track.add(F64(step.land_frame), value(step)) }
 
   track.sample(plan.frame_count(), ease)
 }

@@ -24,6 +24,11 @@ pub fn Scene.new(take room: Room, body: Body, start: Position, styles: [StyleCha
   Scene { room, body, start, styles: styles.sorted_by(change => change.from) }
 }
 
+// How far above the higher of two footholds a foot has to go, to get from one to the other.
+pub fn Scene.hurdle(self, from: Int, to: Int) -> Int {
+  @room.highest(from, to + @body.foot) - max(@room.ground[from], @room.ground[to])
+}
+
 // Floor that runs from the end of the section before it to `to`. It's a flight of `steps` equal
 // stairs, of which the last is at `height`.
 data Section { to: Length, height: Height = 0, steps: Length = 1 }

@@ -22,12 +22,11 @@ pub fn Swing.new(scene: Scene, from: Int, to: Int, lift: F64) -> Swing {
   pull_tight(edit corners, Point.at(to, room.ground[to]))
 
   // A foot that's already high, to pass over a toy, only needs a little air beneath it.
-  hurdle = room.highest(from, to + foot) - max(room.ground[from], room.ground[to])
   air = if corners.size > 2 { F64(scene.body.leg) * 0.06 } else { 0.0 }
   Swing {
     corners,
     length: List.filled_by(corners.size - 1, i => corners[i].distance(corners[i + 1])).sum(),
-    arch: max(lift - F64(hurdle), air),
+    arch: max(lift - F64(scene.hurdle(from, to)), air),
   }
 }
 
