@@ -1,10 +1,10 @@
 // The whole figure on each frame: knees between hips and ankles, and an upper body to match.
 import ./body { Body }
 import ./feet { Shoe, animate_shoe }
-import ./geometry { Point }
+import ./geometry { Point, mix }
 import ./hips { animate_hips }
 import ./plan { Plan }
-import ./rhythm { by_style, impact }
+import ./rhythm { by_style, ending, impact }
 import ./style { Style }
 
 pub data Leg { knee: Point, ankle: Point, shoe: Shoe }
@@ -54,6 +54,8 @@ pub fn animate(plan: Plan) -> List<Pose> {
   nods = by_style(plan, style => bearing(style).nod)
   bobs = by_style(plan, style => bearing(style).bob)
   smiles = by_style(plan, style => bearing(style).smile)
+  endings = ending(plan)
+  last_smile = if plan.gap is none { 1.0 } else { -1.0 }
   rests = by_style(plan, style => arm_action(style).rest)
   swings = by_style(plan, style => arm_action(style).swing)
   bends = by_style(plan, style => arm_action(style).bend)
@@ -73,7 +75,7 @@ pub fn animate(plan: Plan) -> List<Pose> {
       neck: hip.moved_turned(0.0, F64(body.torso), lean),
       lean,
       nod: nods[frame] + bobs[frame] * impacts[frame],
-      smile: smiles[frame],
+      smile: mix(smiles[frame], last_smile, endings[frame]),
       left_leg: Leg.between(body, hip, left[frame]),
       right_leg: Leg.between(body, hip, right[frame]),
       left_arm: Arm.swung(body, shoulder, rests[frame] - swing, bends[frame]),

@@ -34,10 +34,23 @@ test "a knee bends forward" {
   }
 }
 
+// The poses up to the last footfall.
+fn walking(style: Style) -> List<Pose> {
+  plan = Plan(all_in(style), 24)
+  copy animate(plan)[..plan.stop_frame() + 1]
+}
+
+test "the figure ends upright, and grins only if it got across" {
+  (members, smile) = each((`"start": 0`, 1.0), (`"forbidden": [{"from": 24, "to": 300}]`, -1.0))
+  scene = level(300, members + `, "styles": [{"from": 0, "style": "trudge"}]`)
+  last = animate(Plan(scene, each(1, 24))).last() else panic("there's always a frame")
+  expect last.lean.abs() < 5.0 and last.smile == smile
+}
+
 test "a stride is upright, a trudge stoops, and a tiptoe holds its hands up" {
-  stride = animate(Plan(all_in(:stride), 24))
-  trudge = animate(Plan(all_in(:trudge), 24))
-  tiptoe = animate(Plan(all_in(:tiptoe), 24))
+  stride = walking(:stride)
+  trudge = walking(:trudge)
+  tiptoe = walking(:tiptoe)
   expect stride.all(pose => pose.lean.abs() < 5.0)
   expect trudge.all(pose => pose.lean > 15.0 and pose.left_arm.hand.y < pose.hip.y)
   expect tiptoe.all(pose => pose.left_arm.hand.y > pose.hip.y)

@@ -1,12 +1,26 @@
 // Curves that follow the steps, with a value for each frame, for the body to move by.
-import ./geometry { ease }
+import ./geometry { ease, mix }
 import ./plan { Plan, Step }
 import ./style { Style, style_at }
 import ./track { Track }
 
-// A style's value, which changes gradually during the first step in a new style.
+// A style's value, which changes gradually during the first step in a new style. Once the
+// figure has stopped, it straightens up into the stride's posture.
 pub fn by_style(plan: Plan, value: fn(Style) -> F64) -> List<F64> {
-  by_step(plan, value(style_at(plan.scene.styles, plan.scene.start)), step => value(step.style))
+  opening = value(style_at(plan.scene.styles, plan.scene.start))
+  walking = by_step(plan, opening, step => value(step.style))
+  endings = ending(plan)
+  List.filled_by(walking.size, frame => mix(walking[frame], value(:stride), endings[frame]))
+}
+
+const straightening_seconds = 0.7
+
+// This is 0 until the last footfall, and then rises to 1.
+pub fn ending(plan: Plan) -> List<F64> {
+  var track = Track(0.0)
+  track.hold(F64(plan.stop_frame()))
+  track.add(F64(plan.stop_frame()) + straightening_seconds * F64(plan.fps), 1.0)
+  track.sample(plan.frame_count(), ease)
 }
 
 // Moves from the opening value to each step's own, which it reaches as that step lands.
