@@ -11,7 +11,7 @@ pub data Body {
   head: Part = 30,
 }
 
-// The longest step, from heel to heel.
+// The longest step, from heel to heel. A rise or a drop uses up as much of it as its height.
 pub fn Body.reach(self) -> Int { @leg * 6 / 5 }
 
 // The most that a step can climb, descend or pass over.

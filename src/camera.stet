@@ -39,7 +39,7 @@ fn follow(plan: Plan, measure: fn(Int) -> Int) -> List<F64> {
   var track = Track(F64(measure(plan.scene.start)))
   for i, step in plan.steps {
     if i == 0 { track.hold(F64(step.lift_frame)) }
-    track.add(F64(step.land_frame), F64(measure(plan.support(i)) + measure(step.to)) / 2.0)
+    track.add(F64(step.land_frame), F64(measure(step.support) + measure(step.to)) / 2.0)
   }
 
   smoothed(track.sample(plan.frame_count(), share => share), to_frames(500, plan.fps))

@@ -78,7 +78,7 @@ fn pitch_track(plan: Plan, foot: Foot) -> Track {
     // The heel starts to rise halfway through the other foot's swing.
     track.hold(if i == 0 { F64(step.lift_frame) / 2.0 } else { plan.steps[i - 1].frame_at(0.5) })
     track.add(F64(step.lift_frame), work.pushing)
-    track.add(F64(step.land_frame), landing_pitch(plan, i))
+    track.add(F64(step.land_frame), landing_pitch(plan, step))
     settled = plan.steps.get(i + 1)?.frame_at(0.15) else step.frame_at(1.4)
     track.add(settled, work.standing)
   }
@@ -87,9 +87,8 @@ fn pitch_track(plan: Plan, foot: Foot) -> Track {
 }
 
 // Nobody strikes a stair with their heel.
-fn landing_pitch(plan: Plan, index: Int) -> F64 {
-  step = plan.steps[index]
+fn landing_pitch(plan: Plan, step: Step) -> F64 {
   pitch = footwork(step.style).landing
   ground = plan.scene.room.ground
-  if ground[step.to] == ground[plan.support(index)] { pitch } else { max(pitch, 0.0) }
+  if ground[step.to] == ground[step.support] { pitch } else { max(pitch, 0.0) }
 }

@@ -31,7 +31,10 @@ pub fn find_gap(scene: Scene, heel: Int) -> Gap? {
 }
 
 fn why_unreachable(scene: Scene, from: Int, to: Int) -> Reason {
-  if to - from > scene.body.reach() { return :too_far }
-  drop = scene.room.ground[from] - scene.room.ground[to]
-  if drop > scene.body.lift() { :too_deep } else { :too_high }
+  rise = scene.room.ground[to] - scene.room.ground[from]
+  if rise.abs() > scene.body.lift() {
+    return if rise > 0 { :too_high } else { :too_deep }
+  }
+
+  if to - from + rise.abs() > scene.body.reach() { :too_far } else { :too_high }
 }

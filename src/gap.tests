@@ -27,6 +27,13 @@ test "a wall or a cliff is a gap at its edge" {
     == Gap { from: 100, to: 100, reason: :too_deep }
 }
 
+test "a stair that's low enough can still be too far" {
+  scene = parse(
+    `{"floor": [{"to": 160}, {"to": 300, "height": 30}], "forbidden": [{"from": 100, "to": 160}]}`
+  )
+  expect gap_in(scene) == Gap { from: 100, to: 160, reason: :too_far }
+}
+
 test "with no foothold ahead, the gap runs to the room's end" {
   expect gap_in(level(300, `"forbidden": [{"from": 270, "to": 280}]`))
     == Gap { from: 270, to: 300, reason: :no_foothold }

@@ -31,15 +31,15 @@ pub fn animate_hips(plan: Plan, left: [Shoe], right: [Shoe]) -> List<Point> {
   extensions = by_style(plan, style => carriage(style).extension)
   sags = by_style(plan, style => carriage(style).sag)
   impacts = impact(plan)
-  straddles = by_step(plan, 0.0, step => straddle(plan, step))
+  strains = by_step(plan, 0.0, step => strain(plan, step))
 
   var xs = smoothed(travel(plan), radius), limits = List<F64>()
   for frame, edit x in xs {
     a = left[frame].ankle(body)
     b = right[frame].ankle(body)
     x = x.clamp(max(a.x, b.x) - max_overhang * leg, min(a.x, b.x) + max_overhang * leg)
-    length = leg * mix(extensions[frame], straight, straddles[frame])
-    sag = leg * sags[frame] * impacts[frame] * (1.0 - straddles[frame])
+    length = leg * mix(extensions[frame], straight, strains[frame])
+    sag = leg * sags[frame] * impacts[frame] * (1.0 - strains[frame])
     limits.push(min(top_of_leg(a, x, length), top_of_leg(b, x, length)) - sag)
   }
 
@@ -47,10 +47,15 @@ pub fn animate_hips(plan: Plan, left: [Shoe], right: [Shoe]) -> List<Point> {
   List.filled_by(xs.size, frame => Point { x: xs[frame], y: heights[frame] })
 }
 
-// How much of a hurdle a step has, from 0 to 1. Astride a toy, the figure stands tall and midway
-// between its feet, since a crouch would put its back knee through the toy.
-fn straddle(plan: Plan, step: Step) -> F64 {
-  min(F64(plan.scene.hurdle(step.from, step.to)) / (F64(plan.scene.body.leg) * 0.25), 1.0)
+// How hard a step is, from 0 to 1, for its hurdle or for its length and slope. On a hard one the
+// figure stands tall, midway between its feet. A crouch would put its back knee through the toy or
+// the floor.
+fn strain(plan: Plan, step: Step) -> F64 {
+  ground = plan.scene.room.ground
+  leg = F64(plan.scene.body.leg)
+  hurdle = F64(plan.scene.hurdle(step.from, step.to)) / leg
+  span = F64(step.to - step.support + 2 * (ground[step.to] - ground[step.support]).abs()) / leg
+  max(hurdle / 0.25, (span - 0.85) / 0.3).clamp(0.0, 1.0)
 }
 
 // The height of a leg of this length, from this ankle, whose top is at `x`.
@@ -62,12 +67,9 @@ fn top_of_leg(ankle: Point, x: F64, length: F64) -> F64 {
 fn travel(plan: Plan) -> List<F64> {
   over_foot = F64(plan.scene.body.foot) * 0.35
   var track = Track(F64(plan.scene.start) + over_foot)
-  for i, step in plan.steps {
-    track.add(
-      F64(step.lift_frame),
-      between_feet(plan, step, plan.support(i), step.from) + over_foot,
-    )
-    track.add(F64(step.land_frame), between_feet(plan, step, plan.support(i), step.to) + over_foot)
+  for step in plan.steps {
+    track.add(F64(step.lift_frame), between_feet(plan, step, step.from) + over_foot)
+    track.add(F64(step.land_frame), between_feet(plan, step, step.to) + over_foot)
   }
 
   track.sample(plan.frame_count(), share => share)
@@ -75,12 +77,12 @@ fn travel(plan: Plan) -> List<F64> {
 
 // While both feet are down, the hips favor the one that bears the weight through the swing. On
 // stairs, they also favor the lower one, whose leg has further to reach.
-fn between_feet(plan: Plan, step: Step, support: Int, other: Int) -> F64 {
+fn between_feet(plan: Plan, step: Step, other: Int) -> F64 {
   body = plan.scene.body
   ground = plan.scene.room.ground
-  apart = F64(other - support)
-  caution = carriage(step.style).caution * (1.0 - straddle(plan, step))
+  apart = F64(other - step.support)
+  caution = carriage(step.style).caution * (1.0 - strain(plan, step))
     * min(apart.abs(), F64(step.style.natural_stride(body)))
-  slope = F64(ground[support] - ground[other]) / F64(body.leg)
-  F64(support) + (apart - caution.copysign(apart) + slope * apart * 0.5) / 2.0
+  slope = F64(ground[step.support] - ground[other]) / F64(body.leg)
+  F64(step.support) + (apart - caution.copysign(apart) + slope * apart * 0.5) / 2.0
 }

@@ -33,23 +33,24 @@ test "the legs reach both ankles" (pieces: Pieces, build: Build?, fps: FrameRate
   expect legs_always_reach(Plan(generated(pieces, build), fps))
 }
 
-test "the legs reach on steps that are both the longest and the steepest" {
+test "the legs reach on steps that are as long and as steep as can be" {
   style = each(Style.all).name
-  height = each(-40, 0, 40)
-  foot = each(5, 24, 90)
+  (height, foot) =
+    each((0, 5), (0, 24), (0, 90), (40, 5), (40, 24), (40, 55), (-40, 5), (-40, 24), (-40, 55))
+  edge = 192 - height.abs()
   scene = parse("""
     \{
-      "floor": [\{"to": 192}, \{"to": {288 + foot}, "height": {height}}],
+      "floor": [\{"to": {edge}}, \{"to": {edge + 96 + foot}, "height": {height}}],
       "forbidden": [
         \{"from": {foot}, "to": 96, "height": 40},
-        \{"from": {96 + foot}, "to": 192},
-        \{"from": {192 + foot}, "to": 288, "height": 40}
+        \{"from": {96 + foot}, "to": {edge}},
+        \{"from": {edge + foot}, "to": {edge + 96}, "height": 40}
       ],
       "body": \{"foot": {foot}},
       "styles": [\{"from": 0, "style": "{style}"}]
     }
     """)
   plan = Plan(scene, each(1, 24, 120))
-  expect plan.steps.map(step => step.to) == [96, 192, 288, 288]
+  expect plan.steps.map(step => step.to) == [96, edge, edge + 96, edge + 96]
   expect legs_always_reach(plan)
 }

@@ -8,8 +8,17 @@ import ./style { Style, style_at }
 pub type FrameRate = Int where 1 <= it <= 120
 pub type Foot = left | right
 
-// The foot is still down on `lift_frame`, and is down again on `land_frame`.
-pub data Step { foot: Foot, style: Style, from: Int, to: Int, lift_frame: Int, land_frame: Int }
+// A heel goes `from` one foothold `to` another, past the planted heel at `support`. The foot is
+// still down on `lift_frame`, and is down again on `land_frame`.
+pub data Step {
+  foot: Foot,
+  style: Style,
+  from: Int,
+  support: Int,
+  to: Int,
+  lift_frame: Int,
+  land_frame: Int,
+}
 
 // The time, in frames, when this share of the swing has passed.
 pub fn Step.frame_at(self, share: F64) -> F64 { mix(F64(@lift_frame), F64(@land_frame), share) }
@@ -50,8 +59,8 @@ spec fn front_heel(scene: Scene, steps: [Step], count: Int) -> Int {
 // Each step is one that the body can take, or else puts the foot beside the other.
 spec fn is_within_reach(scene: Scene, steps: [Step]) -> Bool {
   every i, step in steps {
-    front = front_heel(scene, steps, i)
-    step.to == front or is_step(scene, front, step.to)
+    step.support == front_heel(scene, steps, i)
+      and (step.to == step.support or is_step(scene, step.support, step.to))
   }
 }
 
@@ -87,7 +96,10 @@ fn schedule(scene: Scene, heels: [Int], fps: FrameRate) -> List<Step> {
 
   for i in 0..heels.size {
     invariant steps.size == i and is_gait(scene, steps)
-    invariant every k, step in steps { step.to == heels[min(k + 1, heels.size - 1)] }
+    invariant every k, step in steps {
+      step.support == heels[k] and step.to == heels[min(k + 1, heels.size - 1)]
+    }
+
     invariant if i > 0 {
       steps[i - 1].land_frame == frame and steps[i - 1].foot == foot_for(i - 1)
     }
@@ -97,7 +109,15 @@ fn schedule(scene: Scene, heels: [Int], fps: FrameRate) -> List<Step> {
     style = style_at(scene.styles, to)
     lift_frame = frame + max(to_frames(style.pause_ms, fps), 1)
     frame = lift_frame + max(to_frames(swing_ms(scene, style, from, to), fps), min_swing_frames)
-    steps.push(Step { foot: foot_for(i), style, from, to, lift_frame, land_frame: frame })
+    steps.push(Step {
+      foot: foot_for(i),
+      style,
+      from,
+      support: heels[i],
+      to,
+      lift_frame,
+      land_frame: frame,
+    })
   }
 
   steps
@@ -119,11 +139,6 @@ pub fn to_frames(ms: Int, fps: FrameRate) -> Int { (ms * fps + 500) / 1000 }
 pub fn Plan.stop_frame(self) -> Int { @steps.last()?.land_frame else to_frames(opening_ms, @fps) }
 
 pub fn Plan.frame_count(self) -> Int { @stop_frame() + to_frames(ending_ms, @fps) }
-
-// The heel of the foot that stays planted during the step with this index.
-pub fn Plan.support(self, index: Int) -> Int {
-  if index == 0 { @scene.start } else { @steps[index - 1].to }
-}
 
 pub fn Plan.placement(self, foot: Foot, frame: Int) -> Placement {
   claim if result is :planted(heel) { @scene.room.is_safe(heel, heel + @scene.body.foot) }

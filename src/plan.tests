@@ -3,9 +3,33 @@ import ./samples { Build, Pieces, generated, level }
 test "a walk of two strides ends with the feet together" {
   plan = Plan(level(160), 24)
   expect plan.steps == [
-    Step { foot: :left, style: :stride, from: 0, to: 68, lift_frame: 14, land_frame: 24 },
-    Step { foot: :right, style: :stride, from: 0, to: 136, lift_frame: 26, land_frame: 36 },
-    Step { foot: :left, style: :stride, from: 68, to: 136, lift_frame: 38, land_frame: 48 },
+    Step {
+      foot: :left,
+      style: :stride,
+      from: 0,
+      support: 0,
+      to: 68,
+      lift_frame: 14,
+      land_frame: 24,
+    },
+    Step {
+      foot: :right,
+      style: :stride,
+      from: 0,
+      support: 68,
+      to: 136,
+      lift_frame: 26,
+      land_frame: 36,
+    },
+    Step {
+      foot: :left,
+      style: :stride,
+      from: 68,
+      support: 136,
+      to: 136,
+      lift_frame: 38,
+      land_frame: 48,
+    },
   ]
   expect plan.frame_count() == 91 and plan.gap is none
 }

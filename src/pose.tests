@@ -1,5 +1,6 @@
 import ./plan { FrameRate }
 import ./samples { Build, Pieces, all_in, generated, is_solid, level }
+import ./scene { parse }
 
 fn spans(from: Point, to: Point, limb: Int) -> Bool {
   (from.distance(to) - F64(limb) / 2.0).abs() < 0.001
@@ -69,6 +70,26 @@ test "the shins clear a toy that has open floor around it" {
         point = leg.ankle.toward(leg.knee, F64(tenth) / 10.0)
         expect not is_solid(scene.room, point.x, point.y)
       }
+    }
+  }
+}
+
+test "a knee stays out of the floor on the longest step up or down" {
+  style = each(Style.all).name
+  height = each(-40, -30, -20, -10, 0, 20, 40)
+  edge = 96 - height.abs()
+  scene = parse("""
+    \{
+      "floor": [\{"to": {edge}}, \{"to": 400, "height": {height}}],
+      "forbidden": [\{"from": 24, "to": {edge}}],
+      "styles": [\{"from": 0, "style": "{style}"}]
+    }
+    """)
+  plan = Plan(scene, 24)
+  expect plan.steps[0].to == edge
+  for pose in animate(plan) {
+    for leg in [pose.left_leg, pose.right_leg] {
+      expect not is_solid(scene.room, leg.knee.x, leg.knee.y)
     }
   }
 }

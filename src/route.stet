@@ -9,8 +9,9 @@ import ./scene { Scene }
 // way is further above the lower foot than the figure can lift a foot.
 pub spec fn is_step(scene: Scene, from: Int, to: Int) -> Bool {
   room = scene.room
-  0 <= from < to <= from + scene.body.reach()
+  0 <= from < to
     and room.is_safe(to, to + scene.body.foot)
+    and to - from + (room.ground[to] - room.ground[from]).abs() <= scene.body.reach()
     and every x in from..to + scene.body.foot {
       room.skyline[x] <= min(room.ground[from], room.ground[to]) + scene.body.lift()
     }
@@ -123,6 +124,7 @@ fn cheapest_arrival(scene: Scene, earlier: [Arrival?]) -> Arrival? {
 
     top = max(top, room.skyline[from])
     before = earlier[from] else continue
+    if to - from + (room.ground[to] - room.ground[from]).abs() > scene.body.reach() { continue }
     if top > min(room.ground[from], room.ground[to]) + scene.body.lift() { continue }
 
     cost = before.cost + landing.cost_from(from, room.ground[from])

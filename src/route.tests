@@ -50,6 +50,15 @@ test "the tallest toy, rise or drop that can be crossed is half the leg" {
     == end
 }
 
+test "a step up or down is shorter by its height" {
+  height = each(-30, 30)
+  (spot_end, end) = each((142, 276), (143, 76))
+  scene = parse("""
+    \{"floor": [\{"to": 120}, \{"to": 300, "height": {height}}], "forbidden": [\{"from": 100, "to": {spot_end}}]}
+    """)
+  expect furthest(scene) == end
+}
+
 test "a narrow pit is stepped over, however deep" {
   scene = parse(`{"floor": [{"to": 100}, {"to": 150, "height": -900}, {"to": 300}]}`)
   expect furthest(scene) == 276

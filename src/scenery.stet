@@ -23,9 +23,7 @@ pub fn draw_scenery(plan: Plan, margin: Int) -> Html {
   var parts: List<Html> = [backdrop(scene, margin)]
   for change in scene.styles { parts.push(style_sign(scene, change)) }
   for index, spot in scene.room.spots { parts.push(draw_spot(scene, spot, index)) }
-  for index, step in plan.steps {
-    parts.push(footprint(scene, step, step.to == plan.support(index)))
-  }
+  for step in plan.steps { parts.push(footprint(scene, step)) }
 
   if plan.gap is some(gap) { parts.push(mark_gap(scene, gap)) }
 
@@ -111,7 +109,7 @@ fn toy(spot: Spot, base: Int, index: Int) -> Html {
 }
 
 // Shows where a foot lands, and on which frame. A foot beside the other is shown beneath it.
-fn footprint(scene: Scene, step: Step, is_beside: Bool) -> Html {
+fn footprint(scene: Scene, step: Step) -> Html {
   (letter, color) = match step.foot {
     :left => ("L", "#14707a")
     :right => ("R", "#c22f3e")
@@ -120,7 +118,7 @@ fn footprint(scene: Scene, step: Step, is_beside: Bool) -> Html {
   foot = F64(scene.body.foot)
   length = foot / trim_scale(scene)
   at = trim_at(scene, F64(step.to) + foot / 2.0, scene.room.ground[step.to])
-  y = if is_beside { 16 } else { 2 }
+  y = if step.to == step.support { 16 } else { 2 }
   """
     <g class="footprint" transform="{at}" fill="{color}"><rect x="{number(-length / 2.0)}" y="{y}" width="{number(length)}" height="2.5" rx="1.2"/><text y="{y + 11}" font-size="7.5">{letter} {step.land_frame}</text></g>
 
