@@ -58,7 +58,14 @@ pub fn animate_shoe(plan: Plan, foot: Foot) -> List<Shoe> {
 
 // Returns the heel's position on each frame between a step's lift and its landing.
 fn airborne_heels(plan: Plan, step: Step) -> List<Point> {
-  lift = footwork(step.style).lift * F64(plan.scene.body.leg)
+  ground = plan.scene.room.ground
+
+  // The lift is measured from the planted foot, or on stairs the other would rise to the hip.
+  climb = max(max(ground[step.from], ground[step.to]) - ground[step.support], 0)
+  lift = max(
+    footwork(step.style).lift * F64(plan.scene.body.leg) - F64(climb),
+    F64(plan.scene.body.leg) * 0.02,
+  )
   swing = Swing(plan.scene, step.from, step.to, lift)
   frames = step.land_frame - step.lift_frame
   List.filled_by(frames - 1, i => {

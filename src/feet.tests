@@ -1,5 +1,6 @@
 import ./plan { FrameRate }
 import ./samples { Build, Pieces, all_in, generated, is_solid }
+import ./scene { parse }
 
 fn Shoe.heel(self, body: Body) -> Point {
   @ball.moved_turned(-F64(body.foot) * ball_share, 0.0, @pitch)
@@ -70,5 +71,17 @@ test "a foot comes down on its listed frame, and then doesn't slide" (
         expect is_down == (frame >= step.land_frame)
       }
     }
+  }
+}
+
+test "on steep stairs, a tiptoe doesn't add its high step to the stair's" {
+  height = each(-160, 160)
+  scene = parse("""
+    \{"floor": [\{"to": 100}, \{"to": 260, "height": {height}, "steps": 4}], "styles": [\{"from": 0, "style": "sneak"}]}
+    """)
+  plan = Plan(scene, 24)
+  right = animate_shoe(plan, :right)
+  for frame, left in animate_shoe(plan, :left) {
+    expect (left.ball.y - right[frame].ball.y).abs() < 46.0
   }
 }
