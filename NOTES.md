@@ -16,3 +16,22 @@
 5. The listed frames are the very frames on which the feet land in the picture.
 6. No step is beyond the figure's reach, and its limbs never stretch.
 7. Each arm swings against the leg on its own side.
+
+## Other rules that a user would notice
+- The figure starts with its feet together, steps off with the left, and ends with them together.
+  That closing step is a footfall too.
+- It has got across when its toes reach the floor's end. So a spot or a stair edge within the last
+  foot's length of floor is a gap.
+- A scene whose start isn't clear, level floor is refused, and so is one with an unknown member.
+- A sole may touch the side of a spot or a stair edge, though the search prefers to leave some space.
+- The natural stride is 85% of the leg when striding, 62% on tiptoe and 48% when trudging. The style
+  never limits the reach: a trudge takes a long step if it must.
+- A step has the style of the place where its heel lands.
+- A step takes about 0.5 s striding, 0.8 s trudging and 0.9 s on tiptoe, and longer over a toy. A
+  foot takes at least four frames to swing, so at low frame rates the walk is slower.
+- The figure only goes forward, never jumps, and never stands on a toy. A narrow pit is stepped over.
+- A toy that overhangs a stair edge rests on the highest floor beneath it.
+- A gap runs from the toes to the next foothold, or to the floor's end if there's none. At a stair
+  that's too tall or too deep, it has no width.
+- The picture shows the whole room if it fits, and otherwise pans to follow the figure.
+- An output is refused if it names the scene, or the other output.
