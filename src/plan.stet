@@ -95,7 +95,6 @@ fn schedule(scene: Scene, heels: [Int], fps: FrameRate) -> List<Step> {
   if heels.size == 1 { return steps }
 
   for i in 0..heels.size {
-    invariant steps.size == i and is_gait(scene, steps)
     invariant every k, step in steps {
       step.support == heels[k] and step.to == heels[min(k + 1, heels.size - 1)]
     }

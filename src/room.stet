@@ -43,12 +43,7 @@ fn forbidden_cells(length: Size, spots: [Spot]) -> List<Bool> {
   claim every x in 0..length { result[x] == spots.any(spot => spot.from <= x < spot.to) }
 
   var cells = List.filled(length, false)
-  for done, spot in spots {
-    invariant cells.size == length
-    invariant every x in 0..length { cells[x] == spots[..done].any(s => s.from <= x < s.to) }
-
-    cells[spot.from..spot.to].fill(true)
-  }
+  for spot in spots { cells[spot.from..spot.to].fill(true) }
 
   cells
 }

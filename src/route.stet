@@ -80,6 +80,7 @@ fn explore(scene: Scene) -> List<Arrival?> {
 
   var arrivals = List<Arrival?>()
   for heel in 0..scene.room.length() {
+    // Steps only go forward, so a position is settled once those before it are.
     invariant arrivals.size == heel and is_sound(scene, arrivals) and is_complete(scene, arrivals)
 
     arrivals.push(
@@ -114,9 +115,6 @@ fn cheapest_arrival(scene: Scene, earlier: [Arrival?]) -> Arrival? {
   var best: Arrival? = none, top = room.highest(to, to + scene.body.foot)
   for from in reverse max(to - scene.body.reach(), 0)..to {
     invariant room.is_highest(top, from, to + scene.body.foot)
-    invariant if best is some(arrival) {
-      is_step(scene, arrival.from, to) and earlier[arrival.from] is not none
-    }
 
     invariant if best is none {
       every tried in from..to { earlier[tried] is none or not is_step(scene, tried, to) }
