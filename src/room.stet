@@ -24,6 +24,25 @@ pub type Room {
   claim every x in 0..@ground.size {
     @forbidden[x] == @spots.any(spot => spot.from <= x < spot.to)
   }
+  claim every spot in @spots { spot.to <= @ground.size }
+  claim every x in 0..@ground.size { is_top(@ground, @spots, x, @skyline[x]) }
+
+spec fn Spot.is_toy_at(self, x: Int) -> Bool { @height > 0 and @from <= x < @to }
+
+// The height of a toy's top, if it rests on the highest floor beneath it.
+spec fn Spot.top(self, ground: [Height]) -> Int {
+  if @to <= ground.size and ground[@from..@to].max() is some(base) { base + @height } else { 0 }
+}
+
+// Neither the floor nor a toy is above `top` in cell x, and one of them reaches it.
+spec fn is_top(ground: [Height], spots: [Spot], x: Int, top: Int) -> Bool {
+  0 <= x < ground.size
+    and ground[x] <= top
+    and (every spot in spots {
+      if spot.is_toy_at(x) { spot.top(ground) <= top }
+    })
+    and (ground[x] == top or any spot in spots { spot.is_toy_at(x) and spot.top(ground) == top })
+}
 
 pub fn Room.new(ground: [Height], spots: [Spot]) -> Room {
   require 1 <= ground.size <= max_extent
@@ -50,9 +69,12 @@ fn forbidden_cells(length: Size, spots: [Spot]) -> List<Bool> {
 
 fn skyline_of(ground: [Height], spots: [Spot]) -> List<Int> {
   claim result.size == ground.size
+  claim every x in 0..ground.size { is_top(ground, spots, x, result[x]) }
 
   var skyline = ground.map(height => Int(height))
-  for spot in spots {
+  for done, spot in spots {
+    invariant every x in 0..ground.size { is_top(ground, spots[..done], x, skyline[x]) }
+
     if spot.height == 0 { continue }
     top = spot.base(ground) + spot.height
     for x in spot.from..spot.to { skyline[x] = max(skyline[x], top) }
@@ -88,10 +110,25 @@ pub fn Room.is_foothold(self, heel: Int, toe: Int) -> Bool {
   true
 }
 
+// Whether the floor and every toy between two positions stay at or below this height.
+pub spec fn Room.is_clear_above(self, height: Int, from: Int, to: Int) -> Bool {
+  0 <= from and to <= @ground.size and every x in from..to {
+    @ground[x] <= height and every spot in @spots {
+      if spot.is_toy_at(x) { spot.top(@ground) <= height }
+    }
+  }
+}
+
 pub spec fn Room.is_highest(self, top: Int, from: Int, to: Int) -> Bool {
   0 <= from < to <= @skyline.size
     and (every x in from..to { @skyline[x] <= top })
     and (any x in from..to { @skyline[x] == top })
+}
+
+// The skyline hides nothing that's in the way, and adds nothing that isn't.
+pub proof fn highest_decides_clearance(room: Room, top: Int, height: Int, from: Int, to: Int) {
+  require room.is_highest(top, from, to)
+  claim room.is_clear_above(height, from, to) == (top <= height)
 }
 
 // The top of the tallest thing between two positions, be it floor or toy.

@@ -3,18 +3,20 @@
 // Every centimeter is tried as a foothold, in order, and keeps the cheapest way to arrive there. So
 // the figure shortens its steps well before a toy, and never walks into a dead end.
 import ./comfort { Landing }
+import ./room { highest_decides_clearance }
 import ./scene { Scene }
 
 // The rule for one step: it goes forward, within reach, onto a safe foothold, and nothing on the
-// way is further above the lower foot than the figure can lift a foot.
+// way is further above the lower foot than the figure can lift a foot. It's stated from the
+// floor, the toys and the leg, so it shares neither the skyline nor the limits with the search.
 pub spec fn is_step(scene: Scene, from: Int, to: Int) -> Bool {
   room = scene.room
+  leg = scene.body.leg
+  toe = to + scene.body.foot
   0 <= from < to
-    and room.is_safe(to, to + scene.body.foot)
-    and to - from + (room.ground[to] - room.ground[from]).abs() <= scene.body.reach()
-    and every x in from..to + scene.body.foot {
-      room.skyline[x] <= min(room.ground[from], room.ground[to]) + scene.body.lift()
-    }
+    and room.is_safe(to, toe)
+    and to - from + (room.ground[to] - room.ground[from]).abs() <= leg * 6 / 5
+    and room.is_clear_above(min(room.ground[from], room.ground[to]) + leg / 2, from, toe)
 }
 
 pub spec fn is_route(scene: Scene, heels: [Int]) -> Bool {
@@ -123,7 +125,9 @@ fn cheapest_arrival(scene: Scene, earlier: [Arrival?]) -> Arrival? {
     top = max(top, room.skyline[from])
     before = earlier[from] else continue
     if to - from + (room.ground[to] - room.ground[from]).abs() > scene.body.reach() { continue }
-    if top > min(room.ground[from], room.ground[to]) + scene.body.lift() { continue }
+    ceiling = min(room.ground[from], room.ground[to]) + scene.body.lift()
+    proof highest_decides_clearance(room, top, ceiling, from, to + scene.body.foot)
+    if top > ceiling { continue }
 
     cost = before.cost + landing.cost_from(from, room.ground[from])
     if best is some(rival) and rival.cost <= cost { continue }
