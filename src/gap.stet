@@ -1,4 +1,5 @@
 // What stopped a figure that didn't get across.
+import ./route { is_dead_end }
 import ./scene { Scene }
 
 pub table Reason | message: Str {
@@ -12,10 +13,40 @@ pub table Reason | message: Str {
 // that's too tall, those are the same place.
 pub data Gap { from: Int, to: Int, reason: Reason }
 
+// The gap begins at the toes, short of the room's end. It ends at the first foothold beyond this
+// heel, or at the room's end if there's none.
+pub spec fn Gap.spans_from(self, scene: Scene, heel: Int) -> Bool {
+  room = scene.room
+  foot = scene.body.foot
+  @from == heel + foot
+    and @from < room.ground.size
+    and @from <= @to
+    and (every skipped in heel + 1..@to { not room.is_safe(skipped, skipped + foot) })
+    and (@to == room.ground.size or room.is_safe(@to, @to + foot))
+}
+
+// What the animator is told is true of the step from this heel to the gap's far side.
+pub spec fn Gap.has_true_reason(self, scene: Scene, heel: Int) -> Bool {
+  room = scene.room
+  leg = scene.body.leg
+  near = room.ground.get(heel) else return false
+  far = room.ground.get(@to) else return @reason is :no_foothold
+  match @reason {
+    :too_far => @to - heel + (far - near).abs() > leg * 6 / 5
+    :too_deep => near - far > leg / 2
+    :too_high => near - far <= leg / 2
+      and not room.is_clear_above(min(near, far) + leg / 2, heel, @to + scene.body.foot)
+    :no_foothold => false
+  }
+}
+
 // `heel` is the end of a route that goes furthest. Returns none if the toes reach the room's end.
 pub fn find_gap(scene: Scene, heel: Int) -> Gap? {
-  claim (result is none) == (heel + scene.body.foot == scene.room.length())
-  claim if result is some(gap) { gap.from == heel + scene.body.foot }
+  proved require is_dead_end(scene, heel)
+  claim (result is none) == (heel + scene.body.foot == scene.room.ground.size)
+  claim if result is some(gap) {
+    gap.spans_from(scene, heel) and gap.has_true_reason(scene, heel)
+  }
 
   room = scene.room
   toe = heel + scene.body.foot

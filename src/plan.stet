@@ -35,7 +35,14 @@ pub type Plan {
   pub readonly steps: List<Step>,
   pub readonly gap: Gap?,
 }
-  claim is_gait(@scene, @steps)
+  claim is_gait(@scene, @steps) and is_within_reach(@scene, @steps)
+
+  // There's a gap exactly when the toes fall short of the room's end.
+  claim (@gap is none) == (last_heel(@scene, @steps) + @scene.body.foot == @scene.room.ground.size)
+  claim if @gap is some(gap) {
+    heel = last_heel(@scene, @steps)
+    gap.spans_from(@scene, heel) and gap.has_true_reason(@scene, heel)
+  }
 
 // The feet take turns. Each leaves from where it last landed, only after the other is down, and
 // lands on a safe foothold.
@@ -56,6 +63,8 @@ spec fn front_heel(scene: Scene, steps: [Step], count: Int) -> Int {
   if 0 < count <= steps.size { steps[count - 1].to } else { scene.start }
 }
 
+spec fn last_heel(scene: Scene, steps: [Step]) -> Int { front_heel(scene, steps, steps.size) }
+
 // Each step is one that the body can take, or else puts the foot beside the other.
 spec fn is_within_reach(scene: Scene, steps: [Step]) -> Bool {
   every i, step in steps {
@@ -65,18 +74,21 @@ spec fn is_within_reach(scene: Scene, steps: [Step]) -> Bool {
 }
 
 pub fn Plan.new(take scene: Scene, fps: FrameRate) -> Plan {
-  claim identical(result.scene, old scene)
-  claim is_within_reach(result.scene, result.steps)
+  claim identical(result.scene, old scene) and result.fps == fps
 
-  // The figure goes as far as any route can, and there's a gap at its toes unless it got across.
+  // The figure goes as far as any route can.
   claim every other: [Int] {
     if is_route(result.scene, other) {
-      other[other.size - 1] <= front_heel(result.scene, result.steps, result.steps.size)
+      other[other.size - 1] <= last_heel(result.scene, result.steps)
     }
   }
 
-  claim front_heel(result.scene, result.steps, result.steps.size) + result.scene.body.foot
-    == (result.gap?.from else result.scene.room.length())
+  // The animator is never told of a gap in a room that can be crossed.
+  claim every other: [Int] {
+    if is_route(result.scene, other) and result.gap is not none {
+      other[other.size - 1] + result.scene.body.foot < result.scene.room.ground.size
+    }
+  }
 
   heels = find_route(scene)
   steps = schedule(scene, heels, fps)
@@ -89,7 +101,7 @@ fn schedule(scene: Scene, heels: [Int], fps: FrameRate) -> List<Step> {
   proved require is_route(scene, heels)
   proved require every heel in heels { scene.room.is_safe(heel, heel + scene.body.foot) }
   claim is_gait(scene, result) and is_within_reach(scene, result)
-  claim front_heel(scene, result, result.size) == heels[heels.size - 1]
+  claim last_heel(scene, result) == heels[heels.size - 1]
 
   var steps = List<Step>(), frame = to_frames(opening_ms, fps)
   if heels.size == 1 { return steps }

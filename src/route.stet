@@ -25,6 +25,12 @@ pub spec fn is_route(scene: Scene, heels: [Int]) -> Bool {
     and every i in 1..heels.size { is_step(scene, heels[i - 1], heels[i]) }
 }
 
+// A foothold from which no step leads onward.
+pub spec fn is_dead_end(scene: Scene, heel: Int) -> Bool {
+  scene.room.is_safe(heel, heel + scene.body.foot)
+    and every to in 0..scene.room.ground.size { not is_step(scene, heel, to) }
+}
+
 // The last step of the cheapest route to a foothold, and that route's cost.
 data Arrival { from: Int, cost: Int }
 
@@ -57,7 +63,7 @@ proof fn reaches_every_route(scene: Scene, arrivals: [Arrival?], heels: [Int], i
 
 // Returns the most comfortable of the routes that go furthest.
 pub fn find_route(scene: Scene) -> List<Int> {
-  claim is_route(scene, result)
+  claim is_route(scene, result) and is_dead_end(scene, result[result.size - 1])
   claim every heel in result { scene.room.is_safe(heel, heel + scene.body.foot) }
   claim every other: [Int] {
     if is_route(scene, other) { other[other.size - 1] <= result[result.size - 1] }
