@@ -35,7 +35,7 @@ pub type Plan {
   pub readonly steps: List<Step>,
   pub readonly gap: Gap?,
 }
-  claim is_gait(@scene, @steps) and is_within_reach(@scene, @steps)
+  claim is_gait(@scene, @steps) and is_within_reach(@scene, @steps) and closes_once(@steps)
 
   // There's a gap exactly when the toes fall short of the room's end.
   claim (@gap is none) == (last_heel(@scene, @steps) + @scene.body.foot == @scene.room.ground.size)
@@ -44,15 +44,19 @@ pub type Plan {
     gap.spans_from(@scene, heel) and gap.has_true_reason(@scene, heel)
   }
 
-// The feet take turns. Each leaves from where it last landed, only after the other is down, and
-// lands on a safe foothold.
+// The feet take turns, and the left goes first. Each leaves from where it last landed, only after
+// the other is down, and lands on a safe foothold further on, at least four frames later.
 spec fn is_gait(scene: Scene, steps: [Step]) -> Bool {
   every i in 0..steps.size {
     step = steps[i]
     scene.room.is_safe(step.to, step.to + scene.body.foot)
       and step.from == (if i < 2 { scene.start } else { steps[i - 2].to })
-      and step.lift_frame < step.land_frame
-      and if i > 0 {
+      and step.from < step.to
+      and 0 < step.lift_frame
+      and step.land_frame - step.lift_frame >= 4
+      and if i == 0 {
+        step.foot is :left
+      } else {
         step.foot != steps[i - 1].foot and steps[i - 1].land_frame < step.lift_frame
       }
   }
@@ -71,6 +75,11 @@ spec fn is_within_reach(scene: Scene, steps: [Step]) -> Bool {
     step.support == front_heel(scene, steps, i)
       and (step.to == step.support or is_step(scene, step.support, step.to))
   }
+}
+
+// The last step puts one foot beside the other, and no earlier step does.
+spec fn closes_once(steps: [Step]) -> Bool {
+  every i, step in steps { (step.to == step.support) == (i == steps.size - 1) }
 }
 
 pub fn Plan.new(take scene: Scene, fps: FrameRate) -> Plan {
@@ -100,7 +109,7 @@ pub fn Plan.new(take scene: Scene, fps: FrameRate) -> Plan {
 fn schedule(scene: Scene, heels: [Int], fps: FrameRate) -> List<Step> {
   proved require is_route(scene, heels)
   proved require every heel in heels { scene.room.is_safe(heel, heel + scene.body.foot) }
-  claim is_gait(scene, result) and is_within_reach(scene, result)
+  claim is_gait(scene, result) and is_within_reach(scene, result) and closes_once(result)
   claim last_heel(scene, result) == heels[heels.size - 1]
 
   var steps = List<Step>(), frame = to_frames(opening_ms, fps)
@@ -149,10 +158,38 @@ pub fn to_frames(ms: Int, fps: FrameRate) -> Int { (ms * fps + 500) / 1000 }
 // The frame from which both feet stay down.
 pub fn Plan.stop_frame(self) -> Int { @steps.last()?.land_frame else to_frames(opening_ms, @fps) }
 
-pub fn Plan.frame_count(self) -> Int { @stop_frame() + to_frames(ending_ms, @fps) }
+pub fn Plan.frame_count(self) -> Int {
+  claim result > 0
 
+  @stop_frame() + to_frames(ending_ms, @fps)
+}
+
+spec fn Step.has_landed(self, foot: Foot, frame: Int) -> Bool {
+  @foot == foot and @land_frame <= frame
+}
+
+spec fn Step.is_airborne(self, foot: Foot, frame: Int) -> Bool {
+  @foot == foot and @lift_frame < frame < @land_frame
+}
+
+// Where this foot's latest footfall was, or the start if it hasn't had one.
+spec fn Plan.last_landed(self, foot: Foot, frame: Int) -> Int {
+  latest = @steps.find_last_where(step => step.has_landed(foot, frame)) else return @scene.start
+  @steps[latest].to
+}
+
+// A foot is in the air during its own steps. At any other time, it's where it last landed.
 pub fn Plan.placement(self, foot: Foot, frame: Int) -> Placement {
-  claim if result is :planted(heel) { @scene.room.is_safe(heel, heel + @scene.body.foot) }
+  claim if result is :planted(heel) {
+    heel == @last_landed(foot, frame) and @scene.room.is_safe(heel, heel + @scene.body.foot)
+  }
+
+  claim if result is :swinging(step) { @steps.has(step) and step.is_airborne(foot, frame) }
+  claim every step in @steps {
+    if step.is_airborne(foot, frame) { result == :swinging(step) }
+  }
+
+  proof steps_never_overlap(@scene, @steps, @steps.size)
 
   landed = @steps.partition_point(step => step.land_frame <= frame)
   if @steps.get(landed) is some(next) and next.foot == foot {
@@ -161,6 +198,42 @@ pub fn Plan.placement(self, foot: Foot, frame: Int) -> Placement {
 
   latest = @steps[..landed].last_where(step => step.foot == foot)
   :planted(latest?.to else @scene.start)
+}
+
+proof fn steps_never_overlap(scene: Scene, steps: [Step], count: Int) {
+  require is_gait(scene, steps) and 0 <= count <= steps.size
+  claim every later in 0..count {
+    every earlier in 0..later { steps[earlier].land_frame < steps[later].lift_frame }
+  }
+
+  if count > 0 { steps_never_overlap(scene, steps, count - 1) }
+}
+
+pub proof fn feet_start_together(plan: Plan, foot: Foot) {
+  claim plan.placement(foot, 0) is :planted(heel) and heel == plan.scene.start
+}
+
+// This is about the animation's last frame, so no step is cut off.
+pub proof fn feet_end_together(plan: Plan, foot: Foot) {
+  claim plan.placement(foot, plan.frame_count() - 1) is :planted(heel)
+    and heel == last_heel(plan.scene, plan.steps)
+
+  steps_never_overlap(plan.scene, plan.steps, plan.steps.size)
+}
+
+pub proof fn a_planted_foot_never_slides(plan: Plan, foot: Foot, frame: Size) {
+  claim if plan.placement(foot, frame) is :planted(was)
+      and plan.placement(foot, frame + 1) is :planted(now) {
+    now == was
+  }
+}
+
+pub proof fn a_foot_lands_on_its_listed_frame(plan: Plan, step: Step) {
+  require plan.steps.has(step)
+  claim plan.placement(step.foot, step.land_frame - 1) == :swinging(step)
+  claim plan.placement(step.foot, step.land_frame) == :planted(step.to)
+
+  steps_never_overlap(plan.scene, plan.steps, plan.steps.size)
 }
 
 pub proof fn one_foot_is_always_planted(plan: Plan, frame: Int) {
