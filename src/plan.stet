@@ -36,6 +36,7 @@ pub type Plan {
   pub readonly gap: Gap?,
 }
   claim is_gait(@scene, @steps) and is_within_reach(@scene, @steps) and closes_once(@steps)
+  claim every step in @steps { step.style == style_at(@scene.styles, step.to) }
 
   // There's a gap exactly when the toes fall short of the room's end.
   claim (@gap is none) == (last_heel(@scene, @steps) + @scene.body.foot == @scene.room.ground.size)
@@ -110,6 +111,7 @@ fn schedule(scene: Scene, heels: [Int], fps: FrameRate) -> List<Step> {
   proved require is_route(scene, heels)
   proved require every heel in heels { scene.room.is_safe(heel, heel + scene.body.foot) }
   claim is_gait(scene, result) and is_within_reach(scene, result) and closes_once(result)
+  claim every step in result { step.style == style_at(scene.styles, step.to) }
   claim last_heel(scene, result) == heels[heels.size - 1]
 
   var steps = List<Step>(), frame = to_frames(opening_ms, fps)

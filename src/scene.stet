@@ -2,7 +2,7 @@
 import json { Json }
 import ./body { Body }
 import ./room { Height, Length, Position, Room, Spot }
-import ./style { Style, StyleChange }
+import ./style { Style, StyleChange, is_in_order }
 
 pub type Scene {
   pub readonly room: Room,
@@ -11,10 +11,19 @@ pub type Scene {
   pub readonly styles: List<StyleChange>,
 }
   claim @room.is_safe(@start, @start + @body.foot)
+  claim is_in_order(@styles)
 
 pub data InvalidScene { message: Text }
 
 pub fn Scene.new(take room: Room, body: Body, start: Position, styles: [StyleChange]) -> Scene {
+  claim fails == not (old room).is_safe(start, start + body.foot)
+  claim if succeeds {
+    identical(result.room, old room)
+      and result.body == body
+      and result.start == start
+      and is_permutation(result.styles, styles)
+  }
+
   if not room.is_foothold(start, start + body.foot) {
     fail InvalidScene {
       message: "start: the feet need clear, level floor from {start} to {start + body.foot}",
@@ -47,23 +56,52 @@ SceneFile is Json
 
 pub fn parse(source: [u8]) -> Scene {
   file = json.decode_strict<SceneFile>(source) catch e { fail InvalidScene { message: "{e}" } }
-  ground = lay_floor(file.floor)
-  for index, spot in file.forbidden {
+  file.to_scene()
+}
+
+fn SceneFile.to_scene(self) -> Scene {
+  // No spot is dropped or moved on its way from the file to the plan.
+  claim if succeeds {
+    result.room.spots == @forbidden
+      and is_floor(@floor, result.room.ground)
+      and result.body == @body
+      and result.start == @start
+  }
+
+  ground = lay_floor(@floor)
+  for index, spot in @forbidden {
     if spot.to > ground.size { fail past_the_end("forbidden", index, ground.size) }
   }
 
-  styles = read_styles(file.styles, ground.size)
-  Scene(Room(ground, file.forbidden), file.body, file.start, styles)
+  styles = read_styles(@styles, ground.size)
+  Scene(Room(ground, @forbidden), @body, @start, styles)
+}
+
+// The floor ends with its last section. Each section ends at its height, and one with no stairs is
+// level. Where a flight's other stairs go is left to the tests.
+spec fn is_floor(sections: [Section], ground: [Height]) -> Bool {
+  ground.size == (sections.last()?.to else 0) and every i, section in sections {
+    from = if i == 0 { 0 } else { sections[i - 1].to }
+    from < section.to <= ground.size
+      and ground[section.to - 1] == section.height
+      and if section.steps == 1 {
+        every x in from..section.to { ground[x] == section.height }
+      }
+  }
 }
 
 // Returns the floor's height at each cell.
 fn lay_floor(sections: [Section]) -> List<Height> {
+  claim if succeeds { is_floor(sections, result) }
+
   if sections.is_empty() {
     fail InvalidScene { message: "floor: needs at least one section" }
   }
 
   var ground = List<Height>()
   for index, section in sections {
+    invariant is_floor(sections[..index], ground)
+
     from = ground.size
     if section.to <= from { fail invalid("floor", index, "must end after {from}") }
     if section.to - from < section.steps {

@@ -21,8 +21,17 @@ pub fn Style.natural_stride(self, body: Body) -> Int { body.leg * @stride_percen
 
 pub data StyleChange { from: Position, style: Style }
 
-// The changes are in order of position. Before the first one, the figure strides.
+pub spec fn is_in_order(changes: [StyleChange]) -> Bool {
+  every later in 0..changes.size {
+    every earlier in 0..later { changes[earlier].from <= changes[later].from }
+  }
+}
+
+// The latest change at or before x decides. Before the first one, the figure strides.
 pub fn style_at(changes: [StyleChange], x: Int) -> Style {
+  proved require is_in_order(changes)
+  claim result == (changes.last_where(change => change.from <= x)?.style else Style.stride)
+
   passed = changes.partition_point(change => change.from <= x)
   if passed == 0 { :stride } else { changes[passed - 1].style }
 }
