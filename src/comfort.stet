@@ -1,11 +1,18 @@
 // How awkward a step is. This only chooses among steps that are allowed, so it can be tuned freely.
+import ./room { Height, Position }
 import ./scene { Scene }
 import ./style { style_at }
 
+// No step comes near this cost. It's there to show that a route's total can't overflow.
+pub const max_cost = 1_000_000_000_000
+
 // What a foothold asks of any step that lands on it.
-pub type Landing { heel: Int, height: Int, natural_stride: Int, crowding: Int }
+pub type Landing { heel: Position, height: Height, natural_stride: Position, crowding: Int }
+  claim 0 <= @crowding <= max_cost / 2
 
 pub fn Landing.new(scene: Scene, heel: Int) -> Landing {
+  proved require 0 <= heel < scene.room.length()
+
   Landing {
     heel,
     height: scene.room.ground[heel],
@@ -16,14 +23,18 @@ pub fn Landing.new(scene: Scene, heel: Int) -> Landing {
 
 // As in the stair builder's rule, a centimeter up or down counts as two along. That makes the
 // figure take stairs one at a time. Squaring spreads a correction over several steps.
-pub fn Landing.cost_from(self, heel: Int, height: Int) -> Int {
+pub fn Landing.cost_from(self, heel: Position, height: Height) -> Int {
+  claim 0 <= result <= max_cost
+
   error = @heel - heel + 2 * (@height - height).abs() - @natural_stride
   error * error + @crowding
 }
 
 // A foot that only just misses a toy or an edge looks like luck, so some space is preferred. The
 // toes want more before a tall toy, since the shin leans forward over them.
-fn crowding(scene: Scene, heel: Int) -> Int {
+fn crowding(scene: Scene, heel: Position) -> Int {
+  claim 0 <= result <= max_cost / 2
+
   wanted = scene.body.leg / 6
   toe = heel + scene.body.foot
   wanted_ahead = wanted + toy_ahead(scene, toe) / 3
@@ -35,7 +46,9 @@ fn crowding(scene: Scene, heel: Int) -> Int {
 }
 
 // The height of the tallest toy that's just beyond the toes, up to what a foot can pass over.
-fn toy_ahead(scene: Scene, toe: Int) -> Int {
+fn toy_ahead(scene: Scene, toe: Size) -> Int {
+  claim 0 <= result <= scene.body.lift()
+
   room = scene.room
   var tallest = 0
   for x in toe..min(toe + scene.body.leg / 3, room.length()) {

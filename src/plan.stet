@@ -1,6 +1,7 @@
 // Puts a route on the clock: which foot moves, from where to where, and on which frames.
 import ./gap { Gap, find_gap }
 import ./geometry { mix }
+import ./room { max_extent }
 import ./route { find_route, is_route, is_step }
 import ./scene { Scene }
 import ./style { Style, style_at }
@@ -29,6 +30,10 @@ const opening_ms = 500
 const ending_ms = 1800
 const min_swing_frames = 4  // With fewer, a foot would seem to jump.
 
+// No swing comes near this. It's there to show that a frame's number can't overflow.
+const max_swing_ms = 100_000_000
+const max_frame = (max_extent + 1) * max_swing_ms
+
 pub type Plan {
   pub readonly scene: Scene,
   pub readonly fps: FrameRate,
@@ -37,6 +42,7 @@ pub type Plan {
 }
   claim is_gait(@scene, @steps) and is_within_reach(@scene, @steps) and closes_once(@steps)
   claim every step in @steps { step.style == style_at(@scene.styles, step.to) }
+  claim if @steps.last() is some(last) { last.land_frame <= max_frame }
 
   // There's a gap exactly when the toes fall short of the room's end.
   claim (@gap is none) == (last_heel(@scene, @steps) + @scene.body.foot == @scene.room.ground.size)
@@ -85,6 +91,8 @@ spec fn closes_once(steps: [Step]) -> Bool {
 
 pub fn Plan.new(take scene: Scene, fps: FrameRate) -> Plan {
   claim identical(result.scene, old scene) and result.fps == fps
+  claim never panics
+  claim terminates
 
   // The figure goes as far as any route can.
   claim every other: [Int] {
@@ -112,6 +120,7 @@ fn schedule(scene: Scene, heels: [Int], fps: FrameRate) -> List<Step> {
   proved require every heel in heels { scene.room.is_safe(heel, heel + scene.body.foot) }
   claim is_gait(scene, result) and is_within_reach(scene, result) and closes_once(result)
   claim every step in result { step.style == style_at(scene.styles, step.to) }
+  claim if result.last() is some(last) { last.land_frame <= max_frame }
   claim last_heel(scene, result) == heels[heels.size - 1]
 
   var steps = List<Step>(), frame = to_frames(opening_ms, fps)
@@ -122,6 +131,9 @@ fn schedule(scene: Scene, heels: [Int], fps: FrameRate) -> List<Step> {
       step.support == heels[k] and step.to == heels[min(k + 1, heels.size - 1)]
     }
 
+    // A frame is at least 8 ms, so this bound has room for the pause too.
+    invariant 0 <= frame <= (i + 1) * max_swing_ms
+    invariant i <= max_extent and if i < heels.size { i <= heels[i] }
     invariant if i > 0 {
       steps[i - 1].land_frame == frame and steps[i - 1].foot == foot_for(i - 1)
     }
@@ -151,6 +163,9 @@ fn foot_for(step_index: Int) -> Foot {
 
 // Passing over a toy takes longer: half as long again for the tallest that the figure can manage.
 fn swing_ms(scene: Scene, style: Style, from: Int, to: Int) -> Int {
+  proved require 0 <= from <= to <= scene.room.length() - scene.body.foot
+  claim 0 <= result <= max_swing_ms
+
   style.swing_ms + style.swing_ms * scene.hurdle(from, to) / scene.body.leg
 }
 
@@ -162,6 +177,7 @@ pub fn Plan.stop_frame(self) -> Int { @steps.last()?.land_frame else to_frames(o
 
 pub fn Plan.frame_count(self) -> Int {
   claim result > 0
+  claim never panics
 
   @stop_frame() + to_frames(ending_ms, @fps)
 }

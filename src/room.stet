@@ -26,6 +26,7 @@ pub type Room {
   }
   claim every spot in @spots { spot.to <= @ground.size }
   claim every x in 0..@ground.size { is_top(@ground, @spots, x, @skyline[x]) }
+  claim every top in @skyline { -max_extent <= top <= 2 * max_extent }
 
 spec fn Spot.is_toy_at(self, x: Int) -> Bool { @height > 0 and @from <= x < @to }
 

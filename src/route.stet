@@ -2,7 +2,7 @@
 //
 // Every centimeter is tried as a foothold, in order, and keeps the cheapest way to arrive there. So
 // the figure shortens its steps well before a toy, and never walks into a dead end.
-import ./comfort { Landing }
+import ./comfort { Landing, max_cost }
 import ./room { highest_decides_clearance }
 import ./scene { Scene }
 
@@ -53,6 +53,13 @@ spec fn is_complete(scene: Scene, arrivals: [Arrival?]) -> Bool {
     }
 }
 
+// A route takes at most one step for each centimeter.
+spec fn has_bounded_costs(arrivals: [Arrival?]) -> Bool {
+  every to in 0..arrivals.size {
+    if arrivals[to] is some(arrival) { 0 <= arrival.cost <= to * max_cost }
+  }
+}
+
 proof fn reaches_every_route(scene: Scene, arrivals: [Arrival?], heels: [Int], index: Int) {
   require arrivals.size == scene.room.ground.size and is_complete(scene, arrivals)
   require is_route(scene, heels) and 0 <= index < heels.size
@@ -90,6 +97,7 @@ fn explore(scene: Scene) -> List<Arrival?> {
   for heel in 0..scene.room.length() {
     // Steps only go forward, so a position is settled once those before it are.
     invariant arrivals.size == heel and is_sound(scene, arrivals) and is_complete(scene, arrivals)
+    invariant has_bounded_costs(arrivals)
 
     arrivals.push(
       if heel == scene.start {
@@ -105,6 +113,8 @@ fn explore(scene: Scene) -> List<Arrival?> {
 
 // Finds the cheapest arrival at the position just after those in `earlier`.
 fn cheapest_arrival(scene: Scene, earlier: [Arrival?]) -> Arrival? {
+  proved require has_bounded_costs(earlier)
+  claim if result is some(arrival) { 0 <= arrival.cost <= earlier.size * max_cost }
   claim if result is some(arrival) {
     is_step(scene, arrival.from, earlier.size) and earlier[arrival.from] is not none
   }
@@ -145,6 +155,7 @@ fn cheapest_arrival(scene: Scene, earlier: [Arrival?]) -> Arrival? {
 
 fn trace_back(scene: Scene, arrivals: [Arrival?], end: Int) -> List<Int> {
   proved require is_sound(scene, arrivals)
+  proved require 0 <= end < arrivals.size and arrivals[end] is not none
   claim is_route(scene, result) and result[result.size - 1] == end
 
   var heels: List<Int> = [end], heel = end

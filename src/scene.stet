@@ -1,7 +1,7 @@
 // Reads the animator's scene from JSON, and refuses one that makes no sense.
 import json { Json }
 import ./body { Body }
-import ./room { Height, Length, Position, Room, Spot }
+import ./room { Height, Length, Position, Room, Spot, max_extent }
 import ./style { Style, StyleChange, is_in_order }
 
 pub type Scene {
@@ -35,6 +35,9 @@ pub fn Scene.new(take room: Room, body: Body, start: Position, styles: [StyleCha
 
 // How far above the higher of two footholds a foot has to go, to get from one to the other.
 pub fn Scene.hurdle(self, from: Int, to: Int) -> Int {
+  require 0 <= from <= to <= @room.length() - @body.foot
+  claim 0 <= result <= 3 * max_extent
+
   @room.highest(from, to + @body.foot) - max(@room.ground[from], @room.ground[to])
 }
 
@@ -60,6 +63,8 @@ pub fn parse(source: [u8]) -> Scene {
 }
 
 fn SceneFile.to_scene(self) -> Scene {
+  claim never panics
+
   // No spot is dropped or moved on its way from the file to the plan.
   claim if succeeds {
     result.room.spots == @forbidden
