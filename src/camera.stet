@@ -20,6 +20,10 @@ pub fn Camera.following(plan: Plan) -> Camera {
   right_end = F64(scene.room.length()) + stature * (if plan.gap is none { 0.4 } else { 0.9 })
   slack = right_end - left_end - width
 
+  // Very long arms hang below the floor, so the view then reaches further down.
+  dangle = F64(scene.body.arm) * 1.1 - F64(scene.body.leg + scene.body.torso) * 0.4
+  headroom = min(height * 0.78, height - dangle)
+
   xs = follow(plan, heel => heel)
   floors = follow(plan, heel => scene.room.ground[heel])
   corners = List.filled_by(xs.size, frame => Point {
@@ -28,7 +32,7 @@ pub fn Camera.following(plan: Plan) -> Camera {
     } else {
       (xs[frame] - width * 0.36).clamp(left_end, left_end + slack)
     },
-    y: floors[frame] + height * 0.78,
+    y: floors[frame] + headroom,
   })
 
   Camera { width, height, corners }

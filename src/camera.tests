@@ -1,3 +1,4 @@
+import ./plan { FrameRate }
 import ./pose { animate }
 import ./samples { Build, Pieces, generated, level }
 import ./scene { parse }
@@ -11,7 +12,13 @@ fn keeps_the_figure_in_view(plan: Plan) -> Bool {
   camera = Camera.following(plan)
   for frame, pose in animate(plan) {
     crown = pose.neck.moved(0.0, F64(plan.scene.body.head))
-    points = [crown, pose.left_leg.shoe.ball, pose.right_leg.shoe.ball, pose.right_arm.hand]
+    points = [
+      crown,
+      pose.left_leg.shoe.ball,
+      pose.right_leg.shoe.ball,
+      pose.left_arm.hand,
+      pose.right_arm.hand,
+    ]
     if not points.all(point => camera.shows(frame, point)) { return false }
   }
 
@@ -32,6 +39,12 @@ test "the figure stays in view through a long room, and up or down the steepest 
   expect plan.gap is none and keeps_the_figure_in_view(plan)
 }
 
-test "the figure stays in view in any room" (pieces: Pieces, build: Build?) {
-  expect keeps_the_figure_in_view(Plan(generated(pieces, build), 24))
+test "hands that hang below the floor stay in view" {
+  arm = each(29, 500)
+  body = "\"body\": \{\"leg\": 5, \"foot\": 5, \"torso\": 5, \"arm\": {arm}, \"head\": 5}"
+  expect keeps_the_figure_in_view(Plan(level(10, body), 24))
+}
+
+test "the figure stays in view in any room" (pieces: Pieces, build: Build?, fps: FrameRate) {
+  expect keeps_the_figure_in_view(Plan(generated(pieces, build), fps))
 }

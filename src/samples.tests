@@ -1,8 +1,9 @@
 // Scenes for the tests of several modules.
+import json { Json }
 import ./body { Body }
-import ./room { Height, Room, Spot }
+import ./room { Room, Spot }
 import ./scene { Scene, parse }
-import ./style { Style, StyleChange }
+import ./style { Style }
 
 // A level floor, with these other members of a scene file.
 pub fn level(length: Int, members: Str = `"start": 0`) -> Scene {
@@ -17,38 +18,101 @@ pub fn all_in(style: Style) -> Scene {
 type Run = Int where 1 <= it <= 70
 type Rise = Int where -45 <= it <= 45
 type ToyHeight = Int where 0 <= it <= 45
-type SmallPart = Int where 5 <= it <= 120
+type StairCount = Int where 2 <= it <= 4
+pub type StyleName = stride | walk | trudge | tiptoe | sneak
 
-// A generated room is a row of these, after enough clear floor for the start.
-pub type Piece = clear(Run) | stair(Run, Rise) | spot(Run, ToyHeight) | change(Style)
+// A generated room is a row of these, with a foot's length of floor at each end.
+pub type Piece =
+  | clear(Run)
+  | stair(Run, Rise)
+  | flight(Run, Rise, StairCount)
+  | spot(Run, ToyHeight)
+  | astride(Run, Run, ToyHeight)  // a spot that lies this far over the pieces before and after it
+  | change(StyleName)
+  | start  // the figure starts at the last of these
+
 pub type Pieces = List<Piece> where it.size <= 12
-pub data Build { leg: SmallPart, foot: SmallPart }
 
-pub fn generated(pieces: [Piece], build: Build?) -> Scene {
-  body = if build is some(b) { Body { leg: b.leg, foot: b.foot } } else { Body {} }
-  var ground = List<Height>(), spots = List<Spot>(), styles = List<StyleChange>(), height = 0
-  ground.grow_by(body.foot, 0)
-  for piece in pieces {
-    from = ground.size
-    match piece {
-      :clear(run) => ground.grow_by(run, height)
-      :stair(run, rise) => {
-        height += rise
-        ground.grow_by(run, height)
-      }
-      :spot(run, tall) => {
-        spots.push(Spot { from, to: from + run, height: tall })
-        ground.grow_by(run, height)
-      }
-      :change(style) => {
-        styles.push(StyleChange { from, style })
-        ground.grow_by(body.leg, height)
-      }
+// The pieces suit a leg of 80 cm. Unless they're scaled too, a small figure stops at the first one,
+// and a large one passes over them all in a step.
+pub data Build { body: Body, scales_room: Bool }
+
+// The scene file's format, written out again so that it shares nothing with the reader.
+data SectionDraft { to: Int, height: Int, steps: Int }
+data SpotDraft { from: Int, to: Int, height: Int }
+data StyleDraft { from: Int, style: Text }
+
+data Draft {
+  floor: List<SectionDraft>,
+  forbidden: List<SpotDraft> = [],
+  body: Body,
+  styles: List<StyleDraft> = [],
+  start: Int = 0,
+}
+
+Draft is Json
+
+fn Draft.end(self) -> SectionDraft { @floor[@floor.size - 1] }
+
+fn Draft.extend(edit self, run: Int, rise: Int = 0, steps: Int = 1) {
+  @floor.push(SectionDraft { to: @end().to + run, height: @end().height + rise, steps })
+}
+
+// Cuts the spots off at the floor's present end.
+fn Draft.trim_spots(edit self) {
+  end = @end().to
+  for edit spot in @forbidden { spot.to = min(spot.to, end) }
+  @forbidden.retain(spot => spot.from < spot.to)
+}
+
+// Rounds away from 0, so that nothing vanishes.
+fn scaled(length: Int, leg: Int) -> Int { length.sign() * (length.abs() * leg).ceil_div(80) }
+
+fn Draft.add(edit self, piece: Piece, leg: Int) {
+  from = @end().to
+  match piece {
+    :clear(run) => @extend(scaled(run, leg))
+    :stair(run, rise) => @extend(scaled(run, leg), scaled(rise, leg))
+    :flight(run, rise, count) => @extend(scaled(run, leg) * count, scaled(rise * count, leg), count)
+    :spot(run, tall) => {
+      @extend(scaled(run, leg))
+      @forbidden.push(SpotDraft { from, to: @end().to, height: scaled(tall, leg) })
+    }
+    :astride(behind, ahead, tall) => @forbidden.push(SpotDraft {
+      from: max(from - scaled(behind, leg), @start + @body.foot),
+      to: from + scaled(ahead, leg),
+      height: scaled(tall, leg),
+    })
+    :change(style) => {
+      // A file needn't list its styles in order.
+      @styles.insert(@styles.size / 2, StyleDraft { from, style: style.name })
+      @extend(@body.leg)
+    }
+    :start => {
+      @trim_spots()
+      @start = from
+      @extend(@body.foot)
     }
   }
+}
 
-  ground.grow_by(body.foot, height)
-  Scene(Room(ground, spots), body, 0, styles)
+// Writes a scene file, and reads it as the command would.
+pub fn generated(pieces: [Piece], build: Build?) -> Scene {
+  body = build?.body else Body {}
+  leg = if build?.scales_room == true { body.leg } else { 80 }
+  var draft = Draft { floor: [SectionDraft { to: body.foot, height: 0, steps: 1 }], body }
+  for piece in pieces { draft.add(piece, leg) }
+
+  draft.extend(body.foot)
+  draft.trim_spots()
+  parse(json.encode(draft))
+}
+
+test "a generated room can start late, and have spots that overlap across a stair edge" {
+  scene = generated([:stair(6, 5), :start, :spot(10, 3), :astride(4, 7, 9), :stair(30, 10)], none)
+  expect scene.start == 30 and scene.room.ground[63..65] == [5, 15]
+  expect scene.room.spots
+    == [Spot { from: 54, to: 64, height: 3 }, Spot { from: 60, to: 71, height: 9 }]
 }
 
 // Whether a point is inside the floor or a toy, by more than a rounding error. It works from the

@@ -21,6 +21,30 @@ test "a section with steps is a flight of equal stairs, up or down" {
   expect ground == [10, 10, 20, 20, 30, 30, 40, 40, 20, -1, -1]
 }
 
+type Few = Int where 1 <= it <= 40
+
+test "a flight's treads, and its risers, differ by a centimeter at most" (
+  steps: Few,
+  spare_run: u8,
+  spare_rise: u8,
+  bottom: i16,
+  goes_up: Bool,
+) {
+  height = Int(bottom) + (steps + Int(spare_rise)) * (if goes_up { 1 } else { -1 })
+  ground = lay_floor([
+    Section { to: 1, height: bottom },
+    Section { to: 1 + steps + Int(spare_run), height, steps },
+  ])
+  edges = List.filled_by(ground.size - 1, x => x + 1).filter(x => ground[x] != ground[x - 1])
+  expect edges.size == steps and edges[0] == 1
+  for i, edge in edges {
+    tread = (edges.get(i + 1) else ground.size) - edge
+    riser = ground[edge] - ground[edge - 1]
+    expect (tread * steps - (ground.size - 1)).abs() < steps
+    expect (riser * steps - (height - Int(bottom))).abs() < steps
+  }
+}
+
 test "sections at one height have no edge between them" {
   expect parse(`{"floor": [{"to": 50}, {"to": 100}]}`).room.is_foothold(40, 64)
 }
