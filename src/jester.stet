@@ -89,9 +89,13 @@ fn leg(film: Film, body: Body, poses: [Pose], side: Foot) -> Html {
 
   length = F64(body.foot) / F64(Body {}.foot)
   height = ankle_height(body) / ankle_height(Body {})
-  heel = film.turned(frame => legs[frame].shoe.pitch, scaled(length, height, heel_art))
-  toe = film.turned(frame => min(legs[frame].shoe.pitch, 0.0), scaled(length, height, toe_art))
-  shoe = film.moved(frame => legs[frame].shoe.ball, Html.join([heel, toe]))
+
+  // A scuffing foot can be just 0.02 mm up on the frame before it lands. With the usual rounding,
+  // it would touch down early, and slide.
+  fine = Film { ..film, places: 4 }
+  heel = fine.turned(frame => legs[frame].shoe.pitch, scaled(length, height, heel_art))
+  toe = fine.turned(frame => min(legs[frame].shoe.pitch, 0.0), scaled(length, height, toe_art))
+  shoe = fine.moved(frame => legs[frame].shoe.ball, Html.join([heel, toe]))
   "{hose}<g id=\"{side.name}-shoe\" fill=\"{colors.shoe}\">{shoe}</g>\n"
 }
 

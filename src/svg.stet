@@ -3,19 +3,20 @@ import markup
 import ./geometry { Point }
 import ./plan { FrameRate }
 
-// Rounds to a tenth of a millimeter, and drops needless zeros.
-pub fn number(value: F64) -> Text {
+const usual_places = 2  // a tenth of a millimeter
+
+// Rounds, and drops needless zeros.
+pub fn number(value: F64, places: Int = usual_places) -> Text {
   require value.is_finite()
 
-  rounded = value.round_to(2)
+  rounded = value.round_to(places)
   if rounded == 0.0 { "0" } else { "{rounded}" }
 }
 
-expect [1.0, -0.001, 2.346, -100000.5].map(number) == ["1", "0", "2.35", "-100000.5"]
+expect [1.0, -0.001, 2.346, -100000.5].map(value => number(value))
+  == ["1", "0", "2.35", "-100000.5"]
 
 pub fn coordinates(points: [Point]) -> List<F64> { points.flat_map(point => [point.x, -point.y]) }
-
-pub fn numbers(values: [F64]) -> Text { values.map(number).join(" ") }
 
 pub table Channel | opening: Str {
   translate       | `animateTransform attributeName="transform" type="translate"`
@@ -24,13 +25,18 @@ pub table Channel | opening: Str {
   points          | `animate attributeName="points"`
 }
 
-// The length and the speed of the animation, which all of its parts share.
-pub data Film { frame_count: Size, fps: FrameRate }
+// The length and the speed of the animation, which all of its parts share, and the decimal places
+// that its values are written to.
+pub data Film { frame_count: Size, fps: FrameRate, places: Int = usual_places }
+
+fn Film.numbers(self, values: [F64]) -> Text {
+  values.map(value => number(value, @places)).join(" ")
+}
 
 // Shows each frame's values in turn, and loops. Nothing is blended between frames, since a blend
 // could cut the corner of a toy.
 fn Film.animation(self, channel: Channel, values: fn(Int) -> List<F64>) -> Html {
-  frames = List.filled_by(@frame_count, frame => numbers(values(frame))).join(";")
+  frames = List.filled_by(@frame_count, frame => @numbers(values(frame))).join(";")
   seconds = (F64(@frame_count) / F64(@fps)).to_fixed(6)
 
   // Html can't tell that `values` is harmless. All that goes in here is numbers and constants.
@@ -42,7 +48,7 @@ fn Film.animation(self, channel: Channel, values: fn(Int) -> List<F64>) -> Html 
 // Each of these also gives the first frame as a plain attribute, for viewers that don't animate.
 fn Film.transformed(self, channel: Channel, values: fn(Int) -> List<F64>, content: Html) -> Html {
   """
-    <g transform="{channel.name}({numbers(values(0))})">{@animation(channel, values)}
+    <g transform="{channel.name}({@numbers(values(0))})">{@animation(channel, values)}
     {content}</g>
     """
 }
@@ -68,7 +74,7 @@ pub fn Film.line(
 ) -> Html {
   animation = @animation(:points, frame => coordinates(joints(frame)))
   """
-    <polyline id="{id}" points="{numbers(coordinates(joints(0)))}" fill="none" stroke="{color}" stroke-width="{number(width)}">{animation}</polyline>
+    <polyline id="{id}" points="{@numbers(coordinates(joints(0)))}" fill="none" stroke="{color}" stroke-width="{number(width)}">{animation}</polyline>
 
     """
 }

@@ -1,29 +1,27 @@
 #!/usr/bin/env python3
-"""Runs the built program, and checks the rules against the files that it writes."""
+"""Runs the built program, and checks the rules against the files that it writes.
+
+An argument sets how many random scenes are tried.
+"""
 import csv
 import json
 import math
 import os
+import random
 import subprocess
+import sys
+from collections import Counter
 from pathlib import Path
 from xml.etree import ElementTree
 
+from model import Model
+from scenes import LONGEST, random_scene
+
 EXAMPLES = Path(__file__).resolve().parent.parent / "examples"
 SVG = "{http://www.w3.org/2000/svg}"
+SIDES = ("left", "right")
 BALL_SHARE = 0.66
-ROUNDING = 0.03
-
-
-def floor_heights(scene):
-    heights = []
-    for section in scene["floor"]:
-        start, bottom = len(heights), heights[-1] if heights else 0
-        steps = section.get("steps", 1)
-        for step in range(1, steps + 1):
-            edge = start + (section["to"] - start) * step // steps
-            rise = int((section.get("height", 0) - bottom) * step / steps)
-            heights += [bottom + rise] * (edge - len(heights))
-    return heights
+SHOE_ROUNDING = 0.0005
 
 
 def drawn_footholds(svg, side, foot, heights):
@@ -37,53 +35,94 @@ def drawn_footholds(svg, side, foot, heights):
         toes_up = math.radians(max(-float(pitch), 0))
         heel = x - foot * BALL_SHARE * math.cos(toes_up)
         height = -y - foot * BALL_SHARE * math.sin(toes_up)
-        is_down = abs(height - heights[round(heel)]) < ROUNDING
+        is_down = abs(height - heights[round(heel)]) < SHOE_ROUNDING
         footholds.append(round(heel) if is_down else None)
     return footholds
 
 
-def check(path, exit_code):
-    command = [os.environ["PROGRAM"], str(path), "-o", "walk.svg"]
-    run = subprocess.run(command, capture_output=True, text=True)
-    assert run.returncode == exit_code, run.stderr
-    scene = json.loads(Path(path).read_text())
-    svg = ElementTree.parse("walk.svg").getroot()
-    heights = floor_heights(scene)
-    foot = scene.get("body", {}).get("foot", 24)
-    forbidden = {x for spot in scene["forbidden"] for x in range(spot["from"], spot["to"])}
-    rows = csv.DictReader(run.stdout.splitlines())
-    listed = [(int(row["frame"]), row["foot"], int(row["x"])) for row in rows]
+def check_list(model, fps, rows):
+    front = model.start
+    for index, row in enumerate(rows):
+        heel = int(row["x"])
+        assert row["foot"] == SIDES[index % 2], f"footfall {index} is out of turn"
+        assert model.is_foothold(heel), f"a foot is on a spot or an edge at {heel}"
+        if index == len(rows) - 1:
+            assert heel == front, "the feet end apart"
+        else:
+            assert model.can_step(front, heel), f"the step to {heel} is out of reach"
+        assert row["style"] == model.style_at(heel) and int(row["height"]) == model.heights[heel], row
+        assert abs(float(row["seconds"]) - int(row["frame"]) / fps) < 0.000501, row
+        front = heel
+    return front
 
-    for index, (_, side, heel) in enumerate(listed):
-        assert side == ("left", "right")[index % 2], f"footfall {index} is out of turn"
-        assert forbidden.isdisjoint(range(heel, heel + foot)), f"a foot is on a spot at {heel}"
-        assert len(set(heights[heel:heel + foot])) == 1, f"a foot straddles an edge at {heel}"
 
-    drawn = {side: drawn_footholds(svg, side, foot, heights) for side in ("left", "right")}
+def check_landings(model, svg, rows):
+    drawn = {side: drawn_footholds(svg, side, model.foot, model.heights) for side in SIDES}
     assert (None, None) not in zip(drawn["left"], drawn["right"]), "both feet are in the air"
+    assert drawn["left"][0] == drawn["right"][0] == model.start, "the feet aren't at the start"
     landings = sorted(
         (frame, side, heels[frame])
         for side, heels in drawn.items()
         for frame in range(1, len(heels))
         if heels[frame] not in (None, heels[frame - 1])
     )
+    listed = [(int(row["frame"]), row["foot"], int(row["x"])) for row in rows]
     assert landings == listed, "the picture and the list disagree"
 
-    got_across = listed[-1][2] + foot == len(heights)
-    assert got_across == (exit_code == 0) == (svg.find(".//*[@id='gap']") is None)
+
+def check(scene, fps):
+    """Returns 1 for each notable case that this walk met, and 0 for the others."""
+    Path("scene.json").write_text(json.dumps(scene))
+    command = [os.environ["PROGRAM"], "scene.json", "-o", "walk.svg", "--fps", str(fps)]
+    run = subprocess.run(command, capture_output=True, text=True)
+    model = Model(scene)
+    end = model.furthest()
+    gap = model.gap_after(end)
+    try:
+        assert run.returncode == (1 if gap else 0), run.stderr
+        assert f"gap from {gap[0]} to {gap[1]}:" in run.stderr if gap else not run.stderr, run.stderr
+        rows = list(csv.DictReader(run.stdout.splitlines()))
+        assert check_list(model, fps, rows) == end, "the figure stops short"
+        svg = ElementTree.parse("walk.svg").getroot()
+        check_landings(model, svg, rows)
+        assert (svg.find(".//*[@id='gap']") is None) == (gap is None)
+    except Exception:
+        print(f"At {fps} fps, in {json.dumps(scene):.2000}", file=sys.stderr)
+        raise
+
+    crossed = [range(s["from"], s["to"]) for s in model.spots if model.start < s["from"] < end]
+    cases = {
+        "got across": not gap,
+        "stopped at a gap": gap,
+        "started late": model.start > 0 and rows,
+        "crossed overlapping spots": len(set().union(*crossed)) < sum(map(len, crossed)),
+        "crossed a spot on an edge": any(len({model.heights[x] for x in s}) > 1 for s in crossed),
+        "walked on the shortest legs": model.leg == 5 and rows,
+        "walked on the longest legs": model.leg == 500 and rows,
+    }
+    return {name: int(bool(is_met)) for name, is_met in cases.items()}
 
 
-check(EXAMPLES / "nursery.json", exit_code=0)
-check(EXAMPLES / "blocked.json", exit_code=1)
+def example(name):
+    return json.loads((EXAMPLES / f"{name}.json").read_text())
 
-# The longest room there can be, with clutter and changes of style all along it.
-Path("longest.json").write_text(json.dumps({
-    "floor": [
-        {"to": end, "height": 80 * (end // 5000 % 2), "steps": 5} for end in range(5000, 100001, 5000)
-    ],
-    "forbidden": [{"from": x, "to": x + 20, "height": x % 23} for x in range(100, 99900, 110)],
-    "styles": [
-        {"from": x, "style": ("stride", "trudge", "tiptoe")[x % 3]} for x in range(0, 100000, 700)
-    ],
-}))
-check("longest.json", exit_code=0)
+
+for fps in (1, 24, 30, 120):
+    assert check(example("nursery"), fps)["got across"]
+    assert check(example("blocked"), fps)["stopped at a gap"]
+
+assert check(LONGEST, 24)["got across"]
+
+# A tiny trudge barely leaves the floor, and was once rounded onto it before its listed frame.
+for foot in (5, 500):
+    styles = [{"from": 0, "style": "trudge"}]
+    check({"floor": [{"to": foot + 9}], "body": {"leg": 5, "foot": foot}, "styles": styles}, 120)
+
+scene_count = int(sys.argv[1]) if len(sys.argv) > 1 else 300
+met = Counter()
+for seed in range(scene_count):
+    rng = random.Random(seed)
+    met.update(check(random_scene(rng), rng.choice((1, 24, 120, rng.randint(1, 120)))))
+
+# The checks would show little if every figure stopped at once.
+assert min(met.values()) >= scene_count // 20, met
