@@ -5,7 +5,6 @@ An argument sets how many random scenes are tried.
 """
 import csv
 import json
-import math
 import os
 import random
 import subprocess
@@ -14,30 +13,11 @@ from collections import Counter
 from pathlib import Path
 from xml.etree import ElementTree
 
+from drawing import SIDES, check_drawing
 from model import Model
 from scenes import LONGEST, random_scene
 
 EXAMPLES = Path(__file__).resolve().parent.parent / "examples"
-SVG = "{http://www.w3.org/2000/svg}"
-SIDES = ("left", "right")
-BALL_SHARE = 0.66
-SHOE_ROUNDING = 0.0005
-
-
-def drawn_footholds(svg, side, foot, heights):
-    """For each frame, the heel's foothold if the drawn shoe touches the floor, or else None."""
-    shoe = svg.find(f".//*[@id='{side}-shoe']")
-    animations = list(shoe.iter(SVG + "animateTransform"))
-    balls, pitches = (animation.get("values").split(";") for animation in animations[:2])
-    footholds = []
-    for ball, pitch in zip(balls, pitches):
-        x, y = map(float, ball.split())
-        toes_up = math.radians(max(-float(pitch), 0))
-        heel = x - foot * BALL_SHARE * math.cos(toes_up)
-        height = -y - foot * BALL_SHARE * math.sin(toes_up)
-        is_down = abs(height - heights[round(heel)]) < SHOE_ROUNDING
-        footholds.append(round(heel) if is_down else None)
-    return footholds
 
 
 def check_list(model, fps, rows):
@@ -56,20 +36,6 @@ def check_list(model, fps, rows):
     return front
 
 
-def check_landings(model, svg, rows):
-    drawn = {side: drawn_footholds(svg, side, model.foot, model.heights) for side in SIDES}
-    assert (None, None) not in zip(drawn["left"], drawn["right"]), "both feet are in the air"
-    assert drawn["left"][0] == drawn["right"][0] == model.start, "the feet aren't at the start"
-    landings = sorted(
-        (frame, side, heels[frame])
-        for side, heels in drawn.items()
-        for frame in range(1, len(heels))
-        if heels[frame] not in (None, heels[frame - 1])
-    )
-    listed = [(int(row["frame"]), row["foot"], int(row["x"])) for row in rows]
-    assert landings == listed, "the picture and the list disagree"
-
-
 def check(scene, fps):
     """Returns 1 for each notable case that this walk met, and 0 for the others."""
     Path("scene.json").write_text(json.dumps(scene))
@@ -83,9 +49,8 @@ def check(scene, fps):
         assert f"gap from {gap[0]} to {gap[1]}:" in run.stderr if gap else not run.stderr, run.stderr
         rows = list(csv.DictReader(run.stdout.splitlines()))
         assert check_list(model, fps, rows) == end, "the figure stops short"
-        svg = ElementTree.parse("walk.svg").getroot()
-        check_landings(model, svg, rows)
-        assert (svg.find(".//*[@id='gap']") is None) == (gap is None)
+        listed = [(int(row["frame"]), row["foot"], int(row["x"])) for row in rows]
+        check_drawing(model, ElementTree.parse("walk.svg").getroot(), fps, listed, gap)
     except Exception:
         print(f"At {fps} fps, in {json.dumps(scene):.2000}", file=sys.stderr)
         raise

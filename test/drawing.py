@@ -1,0 +1,183 @@
+"""Reads the saved SVG back, and checks what it shows on every frame. A point is x + height * 1j."""
+import cmath
+import math
+import re
+from functools import lru_cache
+
+SVG = "{http://www.w3.org/2000/svg}"
+SIDES = ("left", "right")
+BALL_SHARE = 0.66
+SHOE_ROUNDING = 0.0005
+ROUNDING = 0.015  # of the distance between two points that are written to two places
+
+
+def numbers(text):
+    return [float(number) for number in re.findall(r"-?[\d.]+(?:e-?\d+)?", text)]
+
+
+def points(values):
+    return [complex(x, -y) for x, y in zip(values[::2], values[1::2])]
+
+
+def by_id(svg, name):
+    return svg.find(f".//*[@id='{name}']")
+
+
+def animations(element):
+    """The values of each animation inside this element, frame by frame."""
+    for animation in element.iterfind(".//*[@values]"):
+        yield [list(map(float, frame.split())) for frame in animation.get("values").split(";")]
+
+
+@lru_cache(maxsize=5)
+def joints(svg, name):
+    return [points(frame) for frame in next(animations(by_id(svg, name)))]
+
+
+def soles(model, svg, side):
+    """(heel, ball, toe) on each frame."""
+    for at, [heel_pitch], [toe_pitch] in zip(*animations(by_id(svg, f"{side}-shoe"))):
+        [ball] = points(at)
+        heel = ball - cmath.rect(model.foot * BALL_SHARE, math.radians(-heel_pitch))
+        yield heel, ball, ball + cmath.rect(model.foot * (1 - BALL_SHARE), math.radians(-toe_pitch))
+
+
+def foothold(model, sole):
+    """Where the heel belongs if the sole touches the floor, or else None."""
+    heel, _, toe = sole
+    flat_heel = heel if heel.imag < toe.imag else toe - model.foot
+    x = round(flat_heel.real)
+    if abs(flat_heel.imag - model.heights[x]) >= SHOE_ROUNDING:
+        return None
+    assert abs(flat_heel.real - x) < SHOE_ROUNDING, f"a planted foot slides at {x}"
+    return x
+
+
+def is_buried(model, a, b):
+    """Whether any of the line from a to b, which runs forward, is inside the floor or a toy."""
+    for cell in range(math.floor(a.real + SHOE_ROUNDING), math.ceil(b.real - SHOE_ROUNDING)):
+        for x in (max(cell, a.real), min(cell + 1, b.real)):
+            height = a.imag + (b - a).imag * (x - a.real) / (b - a).real
+            if height < model.tops[cell] - SHOE_ROUNDING:
+                return True
+    return False
+
+
+def check_clock(svg, fps):
+    """A value's place in its list is only a frame number if all the lists play at this rate."""
+    frame_count = len(joints(svg, "left-leg"))
+    for animation in svg.iterfind(".//*[@values]"):
+        assert animation.get("values").count(";") + 1 == frame_count, "the parts are out of step"
+        assert abs(float(animation.get("dur")[:-1]) - frame_count / fps) < 1e-6, "the speed is wrong"
+        assert animation.get("calcMode") == "discrete", "a blend could cut the corner of a toy"
+
+
+def check_feet(model, svg, listed):
+    drawn = {}
+    for side in SIDES:
+        frames = list(soles(model, svg, side))
+        drawn[side] = [foothold(model, sole) for sole in frames]
+        for heel, ball, toe in set(frames):
+            assert not is_buried(model, heel, ball), f"a heel is inside something at {heel}"
+            assert not is_buried(model, ball, toe), f"a toe is inside something at {toe}"
+
+        # Both halves are drawn for a foot of 24 cm.
+        transforms = [group.get("transform", "") for group in by_id(svg, f"{side}-shoe").iter()]
+        scales = [numbers(text)[0] for text in transforms if text.startswith("scale")]
+        assert scales == [round(model.foot / 24, 4)] * 2, "the shoe isn't the foot's length"
+
+    assert (None, None) not in zip(drawn["left"], drawn["right"]), "both feet are in the air"
+    assert drawn["left"][0] == drawn["right"][0] == model.start, "the feet aren't at the start"
+    assert drawn["left"][-1] == drawn["right"][-1], "the feet end apart"
+    landings = sorted(
+        (frame, side, heels[frame])
+        for side, heels in drawn.items()
+        for frame in range(1, len(heels))
+        if heels[frame] not in (None, heels[frame - 1])
+    )
+    assert landings == listed, "the picture and the list disagree"
+
+
+def check_limbs(model, svg):
+    _, _, width, height = numbers(svg.get("viewBox"))
+    shifts = joints(svg, "camera")
+    for side in SIDES:
+        for limb, length in (("leg", model.leg), ("arm", model.arm)):
+            for [shift], (root, middle, end) in zip(shifts, joints(svg, f"{side}-{limb}")):
+                for half in (middle - root, end - middle):
+                    assert abs(abs(half) - length / 2) < ROUNDING, f"the {side} {limb} stretches"
+                for seen in (root + shift, middle + shift, end + shift):
+                    assert 0 < seen.real < width and 0 < -seen.imag < height, "a limb is out of view"
+
+    balls = {side: [ball for _, ball, _ in soles(model, svg, side)] for side in SIDES}
+    for side in SIDES:
+        insteps = [abs(leg[2] - ball) for leg, ball in zip(joints(svg, f"{side}-leg"), balls[side])]
+        assert max(insteps) - min(insteps) < ROUNDING, "a leg comes out of its shoe"
+
+    arms = zip(joints(svg, "left-arm"), joints(svg, "right-arm"))
+    for left, right, (left_arm, right_arm) in zip(balls["left"], balls["right"], arms):
+        lead = (left - right).real
+        for joint in (1, 2):
+            opposition = (right_arm[joint] - left_arm[joint]).real * lead
+            # As the feet pass, rounding can hide which arm leads.
+            assert opposition > 0 or opposition == 0 and abs(lead) < model.leg / 10, "an arm follows its leg"
+
+
+def outline_heights(path):
+    """The height of each cell under a path of M, H and V commands."""
+    heights = {}
+    for command, text in re.findall(r"([A-Za-z])([^A-Za-z]*)", path.get("d")):
+        values = [int(value) for value in text.split()]
+        if command == "M":
+            x, y = values
+        elif command == "V":
+            [y] = values
+        else:
+            assert command == "H"
+            heights.update(dict.fromkeys(range(x, values[0]), -y))
+            [x] = values
+    return heights
+
+
+def check_room(model, svg, listed):
+    floor = outline_heights(by_id(svg, "floor"))
+    assert [floor[x] for x in range(model.length)] == model.heights, "the floor is misdrawn"
+    toys = [
+        tuple(int(toy.get(name)) for name in ("x", "y", "width", "height"))
+        for toy in svg.iterfind(".//*[@class='toy']")
+    ]
+    assert toys == [(left, -top, right - left, top - bottom) for left, right, bottom, top in model.toys]
+    assert [outline_heights(board) for board in svg.iterfind(".//*[@class='board']")] == [
+        {x: model.heights[x] for x in range(spot["from"], spot["to"])}
+        for spot in model.spots
+        if not spot.get("height")
+    ], "a board is misdrawn"
+    footprints = svg.findall(".//*[@class='footprint']")
+    assert [(numbers(mark.get("transform"))[:2], mark.findtext(SVG + "text")) for mark in footprints] == [
+        ([heel + model.foot / 2, -model.heights[heel]], f"{side[0].upper()} {frame}")
+        for frame, side, heel in listed
+    ], "the footprints and the list disagree"
+
+
+def check_gap(model, svg, gap):
+    mark = by_id(svg, "gap")
+    assert (mark is None) == (gap is None), "a gap is marked exactly when there is one"
+    if not gap:
+        return
+    x, y, scale = numbers(mark.get("transform"))
+    assert (x, -y) == (gap[0], model.heights[gap[0] - 1]), "the mark doesn't begin at the toes"
+
+    # It's never under 6 units wide, so that it shows at a wall.
+    marked = float(mark.find(SVG + "rect").get("width")) * scale
+    assert math.isclose(marked, max(gap[1] - gap[0], 6 * scale), rel_tol=0.002), "the mark's width is wrong"
+    _, _, width, height = numbers(svg.get("viewBox"))
+    [shift] = joints(svg, "camera")[-1]
+    assert 0 < x + shift.real < width and 0 < y - shift.imag < height, "the mark is out of view"
+
+
+def check_drawing(model, svg, fps, listed, gap):
+    check_clock(svg, fps)
+    check_feet(model, svg, listed)
+    check_limbs(model, svg)
+    check_room(model, svg, listed)
+    check_gap(model, svg, gap)
