@@ -1,4 +1,5 @@
 // Chooses the part of the room that's in the picture. It pans only if the room doesn't fit.
+import ./body { Body }
 import ./geometry { Point }
 import ./plan { Plan, to_frames }
 import ./track { Track, smoothed }
@@ -16,8 +17,10 @@ pub fn Camera.following(plan: Plan) -> Camera {
   width = height * F64(picture_width) / F64(picture_height)
 
   // The wall shows on both sides of the room, and there's more where a gap's label may need it.
-  left_end = -stature * 0.4
-  right_end = F64(scene.room.length()) + stature * (if plan.gap is none { 0.4 } else { 0.9 })
+  wall = max(stature * 0.4, overhang(scene.body))
+  left_end = -wall
+  right_end =
+    F64(scene.room.length()) + (if plan.gap is none { wall } else { max(wall, stature * 0.9) })
   slack = right_end - left_end - width
 
   // Very long arms hang below the floor, so the view then reaches further down.
@@ -36,6 +39,12 @@ pub fn Camera.following(plan: Plan) -> Camera {
   })
 
   Camera { width, height, corners }
+}
+
+// About how far past its hips a stooping figure can put a hand, its hat or its collar.
+fn overhang(body: Body) -> F64 {
+  torso = F64(body.torso)
+  torso * 0.5 + max(max(F64(body.arm) * 0.9, F64(body.head) * 1.6), torso * 0.2)
 }
 
 // Glides through a measure of each foothold. Following the body would make the picture bob.

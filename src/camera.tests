@@ -2,6 +2,7 @@ import ./plan { FrameRate }
 import ./pose { animate }
 import ./samples { Build, Pieces, generated, level }
 import ./scene { parse }
+import ./style { Style }
 
 fn Camera.shows(self, frame: Int, point: Point) -> Bool {
   corner = @corners[frame]
@@ -43,6 +44,35 @@ test "hands that hang below the floor stay in view" {
   arm = each(29, 500)
   body = "\"body\": \{\"leg\": 5, \"foot\": 5, \"torso\": 5, \"arm\": {arm}, \"head\": 5}"
   expect keeps_the_figure_in_view(Plan(level(10, body), 24))
+}
+
+test "a long arm that swings past the room's end stays in view" {
+  scene = parse("""
+    \{
+      "floor": [
+        \{"to": 60}, \{"to": 88, "height": 28}, \{"to": 387, "height": 56, "steps": 4},
+        \{"to": 449, "height": 93}, \{"to": 638, "height": 99, "steps": 4}
+      ],
+      "body": \{"foot": 5, "arm": 121, "head": 19},
+      "styles": [\{"from": 398, "style": "sneak"}],
+      "start": 115
+    }
+    """)
+  expect keeps_the_figure_in_view(Plan(scene, 24))
+}
+
+test "a figure of any shape stays in view where the camera stops, at each end of a long room" {
+  parts = ["leg", "foot", "torso", "arm", "head"].map(part => "\"{part}\": {each(10, 500)}")
+  style = each(Style.all).name
+  scene = parse("""
+    \{
+      "floor": [\{"to": 1000}, \{"to": 9000, "height": 300}],
+      "body": \{{parts.join(", ")}},
+      "styles": [\{"from": 0, "style": "{style}"}],
+      "start": {each(0, 8000)}
+    }
+    """)
+  expect keeps_the_figure_in_view(Plan(scene, 6))
 }
 
 test "the figure stays in view in any room" (pieces: Pieces, build: Build?, fps: FrameRate) {
