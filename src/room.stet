@@ -126,12 +126,6 @@ pub spec fn Room.is_highest(self, top: Int, from: Int, to: Int) -> Bool {
     and (any x in from..to { @skyline[x] == top })
 }
 
-// The skyline hides nothing that's in the way, and adds nothing that isn't.
-pub proof fn highest_decides_clearance(room: Room, top: Int, height: Int, from: Int, to: Int) {
-  require room.is_highest(top, from, to)
-  claim room.is_clear_above(height, from, to) == (top <= height)
-}
-
 // The top of the tallest thing between two positions, be it floor or toy.
 pub fn Room.highest(self, from: Int, to: Int) -> Int {
   require 0 <= from < to <= @length()

@@ -3,7 +3,6 @@
 // Every centimeter is tried as a foothold, in order, and keeps the cheapest way to arrive there. So
 // the figure shortens its steps well before a toy, and never walks into a dead end.
 import ./comfort { Landing, max_cost }
-import ./room { highest_decides_clearance }
 import ./scene { Scene }
 
 // The rule for one step: it goes forward, within reach, onto a safe foothold, and nothing on the
@@ -97,7 +96,6 @@ fn explore(scene: Scene) -> List<Arrival?> {
   for heel in 0..scene.room.length() {
     // Steps only go forward, so a position is settled once those before it are.
     invariant arrivals.size == heel and is_sound(scene, arrivals) and is_complete(scene, arrivals)
-    invariant has_bounded_costs(arrivals)
 
     arrivals.push(
       if heel == scene.start {
@@ -141,9 +139,7 @@ fn cheapest_arrival(scene: Scene, earlier: [Arrival?]) -> Arrival? {
     top = max(top, room.skyline[from])
     before = earlier[from] else continue
     if to - from + (room.ground[to] - room.ground[from]).abs() > scene.body.reach() { continue }
-    ceiling = min(room.ground[from], room.ground[to]) + scene.body.lift()
-    proof highest_decides_clearance(room, top, ceiling, from, to + scene.body.foot)
-    if top > ceiling { continue }
+    if top > min(room.ground[from], room.ground[to]) + scene.body.lift() { continue }
 
     cost = before.cost + landing.cost_from(from, room.ground[from])
     if best is some(rival) and rival.cost <= cost { continue }

@@ -105,6 +105,7 @@ fn lay_floor(sections: [Section]) -> List<Height> {
 
   var ground = List<Height>()
   for index, section in sections {
+    // A section only adds cells, so those before it stay as they were laid.
     invariant is_floor(sections[..index], ground)
 
     from = ground.size
