@@ -33,5 +33,6 @@
 - A toy that overhangs a stair edge rests on the highest floor beneath it.
 - A gap runs from the toes to the next foothold, or to the floor's end if there's none. At a stair
   that's too tall or too deep, it has no width.
-- The picture shows the whole room if it fits, and otherwise pans to follow the figure.
+- The picture shows the whole room if it fits, and otherwise pans to follow the figure. It takes in
+  more wall or floor for a figure that needs it. Very long arms hang in front of the floor.
 - An output is refused if it names the scene, or the other output.

@@ -42,21 +42,36 @@ A scene is JSON, in whole centimeters. The figure goes from left to right. Only 
 - `start`: where the heels begin.
 
 ## What's proved, and what's tested
-Proved of the plan, for every room and body:
+Proved of the plan, for every room, body and frame rate:
+- Every scene that's accepted gets a plan. The search never panics, and always ends.
 - No foot lands on a forbidden spot or straddles a stair edge.
-- Left and right strictly alternate, each leaves from where it landed, and on every frame at least
-  one is planted.
-- Every step is within the body's reach and lift.
-- No series of such steps goes further than the plan does. It has a gap, which begins at the toes,
-  exactly when the figure doesn't get across.
+- Left and right strictly alternate, the left goes first, and on every frame at least one is planted.
+- The feet are together on the first frame and on the last.
+- A foot is in the air only during its own step. Otherwise it's where it last landed, or at the start.
+- Every step is within the body's reach and lift, as measured from the floor and the toys themselves.
+  It has the style of the place where its heel lands.
+- No series of such steps goes further than the plan does.
+- There's a gap exactly when the toes fall short of the floor's end. It runs from the toes to the next
+  foothold, or to the floor's end if there's none. Its reason, such as "too far to step", is true.
 
-Those proofs start from the floor's heights, the forbidden spots and the height of what's in the way.
-Working those out from the scene file is only tested. So is everything after the plan, which is the
-list and the picture:
-- The shoes are drawn on the planned footholds, land on the listed frames, and don't slide.
-- A sole never passes through a toy or a stair, and the gap is marked.
-- The limbs never stretch, the arms oppose the legs, and the figure stays in view.
-- The steps are near each style's natural stride.
+Proved of the scene, once its JSON is decoded: the spots, the body and the start are the file's. The
+floor ends with its last section, each section ends at its height, and one without `steps` is level.
+
+The rest of reading a scene is only tested: decoding the JSON, spacing a flight's stairs, reading the
+styles, and which files are accepted or refused. That the steps are near each style's natural stride
+is only tested too. So is everything after the plan, which is the list, the picture and the exit code:
+- The shoes are drawn on the listed footholds, land on the listed frames, and don't slide.
+- A sole never passes through a toy or a stair.
+- The floor, the spots, the footprints and the gap are drawn where they are.
+- The limbs never stretch, the arms oppose the legs, and the limbs and the head stay in view.
+
+The tests generate scene files with any body, start and frame rate, and with spots that overlap or
+cross a stair edge. test/walks.py runs the built command on the examples, the longest room and 300
+random scenes. It reads each saved SVG back frame by frame, and compares it with the list and with a
+plain model of the rules. No test plays the picture in a browser.
+
+The drawing isn't proved free of panics. It checks at run time that the animation's numbers are
+finite and its keyframes are in order, and panics if they aren't.
 
 Only the feet are steered around things. In a tight spot, a shin or a hand is drawn in front of a
 toy or a stair that it overlaps.
