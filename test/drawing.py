@@ -9,6 +9,8 @@ SIDES = ("left", "right")
 BALL_SHARE = 0.66
 SHOE_ROUNDING = 0.0005
 ROUNDING = 0.015  # of the distance between two points that are written to two places
+TIME_ROUNDING = 0.001  # a listed time's half millisecond, and as much again for the player
+MAX_LEAD = 0.005  # how long before its time a frame may appear
 
 
 def numbers(text):
@@ -68,7 +70,12 @@ def check_clock(svg, fps):
     frame_count = len(joints(svg, "left-leg"))
     for animation in svg.iterfind(".//*[@values]"):
         assert animation.get("values").count(";") + 1 == frame_count, "the parts are out of step"
-        assert abs(float(animation.get("dur")[:-1]) - frame_count / fps) < 1e-6, "the speed is wrong"
+        [begin], [duration] = numbers(animation.get("begin", "0s")), numbers(animation.get("dur"))
+        assert abs(duration - frame_count / fps) < 1e-6, "the speed is wrong"
+        for frame in (0, frame_count - 1):  # The frames between these are evenly spaced.
+            appears = begin + duration * frame / frame_count
+            assert appears <= frame / fps - TIME_ROUNDING, "at its time, a frame may not be showing yet"
+            assert appears >= frame / fps - MAX_LEAD, "a frame appears early"
         assert animation.get("calcMode") == "discrete", "a blend could cut the corner of a toy"
 
 
