@@ -29,6 +29,7 @@
 - A step has the style of the place where its heel lands.
 - A step takes about 0.5 s striding, 0.8 s trudging and 0.9 s on tiptoe, and longer over a toy. A
   foot takes at least four frames to swing, so at low frame rates the walk is slower.
+- Each frame appears 4 ms before its time, so that a player that's set to a listed time shows it.
 - The figure only goes forward, never jumps, and never stands on a toy. A narrow pit is stepped over.
 - A toy that overhangs a stair edge rests on the highest floor beneath it.
 - A gap runs from the toes to the next foothold, or to the floor's end if there's none. At a stair

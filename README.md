@@ -68,7 +68,8 @@ is only tested too. So is everything after the plan, which is the list, the pict
 The tests generate scene files with any body, start and frame rate, and with spots that overlap or
 cross a stair edge. test/walks.py runs the built command on the examples, the longest room and 300
 random scenes. It reads each saved SVG back frame by frame, and compares it with the list and with a
-plain model of the rules. No test plays the picture in a browser.
+plain model of the rules. test/browser.py goes to each of the nursery's footfalls in Chromium, and
+checks that the listed frame is showing. No other browser has been tried.
 
 The drawing isn't proved free of panics. It checks at run time that the animation's numbers are
 finite and its keyframes are in order, and panics if they aren't.

@@ -33,6 +33,10 @@ fn Film.numbers(self, values: [F64]) -> Text {
   values.map(value => number(value, @places)).join(" ")
 }
 
+// Each frame appears this long before its time, which is about half a frame at the highest rate.
+// If it appeared on the dot, rounding would often leave the frame before showing at that time.
+const lead_seconds = 0.004
+
 // Shows each frame's values in turn, and loops. Nothing is blended between frames, since a blend
 // could cut the corner of a toy.
 fn Film.animation(self, channel: Channel, values: fn(Int) -> List<F64>) -> Html {
@@ -41,7 +45,7 @@ fn Film.animation(self, channel: Channel, values: fn(Int) -> List<F64>) -> Html 
 
   // Html can't tell that `values` is harmless. All that goes in here is numbers and constants.
   markup.any_html(
-    "<{channel.opening} calcMode=\"discrete\" dur=\"{seconds}s\" repeatCount=\"indefinite\" values=\"{frames}\"/>"
+    "<{channel.opening} calcMode=\"discrete\" begin=\"-{lead_seconds}s\" dur=\"{seconds}s\" repeatCount=\"indefinite\" values=\"{frames}\"/>"
   )
 }
 
@@ -81,7 +85,7 @@ pub fn Film.line(
 
 test "an animation has one value for each frame" {
   expect Film { frame_count: 3, fps: 24 }.moved(frame => Point.at(frame, 5), "").text() == """
-    <g transform="translate(0 -5)"><animateTransform attributeName="transform" type="translate" calcMode="discrete" dur="0.125000s" repeatCount="indefinite" values="0 -5;1 -5;2 -5"/>
+    <g transform="translate(0 -5)"><animateTransform attributeName="transform" type="translate" calcMode="discrete" begin="-0.004s" dur="0.125000s" repeatCount="indefinite" values="0 -5;1 -5;2 -5"/>
     </g>
     """
 }
