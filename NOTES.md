@@ -36,4 +36,5 @@
   that's too tall or too deep, it has no width.
 - The picture shows the whole room if it fits, and otherwise pans to follow the figure. It takes in
   more wall or floor for a figure that needs it. Very long arms hang in front of the floor.
-- An output is refused if it names the scene, or the other output.
+- An output is refused if it leads to the scene or the other output, by any name. A printed list
+  counts, so `-o /dev/stdout` needs `--footfalls`. A terminal or /dev/null can take both.

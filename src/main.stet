@@ -1,5 +1,6 @@
 // The command: reads a scene, plans the walk and writes the results.
 import cli
+import file_details { resolve_link }
 import io
 import system
 import ./footfalls { footfalls_csv }
@@ -46,24 +47,35 @@ fn read_plan(options: Options) -> Plan {
 }
 
 fn check_outputs(options: Options) {
-  if would_overwrite(options.out, options.scene) {
+  scene = options.scene.path()
+  picture = options.out.path()
+  if would_overwrite(picture, scene) {
     fail Overwrite { message: "--out would overwrite the scene" }
   }
 
-  list = options.footfalls else return
-  if would_overwrite(list, options.scene) {
-    fail Overwrite { message: "--footfalls would overwrite the scene" }
+  list: Path = options.footfalls?.path() else "/dev/stdout"
+  list_name = if options.footfalls is none { "the printed list" } else { "--footfalls" }
+  if would_overwrite(list, scene) {
+    fail Overwrite { message: "{list_name} would overwrite the scene" }
   }
 
-  if would_overwrite(list, options.out) {
-    fail Overwrite { message: "--footfalls would overwrite the picture" }
+  if would_overwrite(list, picture) {
+    fail Overwrite { message: "{list_name} would overwrite the picture" }
   }
 }
 
-// The second test is for a file that doesn't exist yet.
-fn would_overwrite(output: cli.File, other: cli.File) -> Bool {
-  io.is_same_file(output.path(), other.path())
-    or (io.is_within(output.path(), other.path()) and io.is_within(other.path(), output.path()))
+fn would_overwrite(output: Path, other: Path) -> Bool {
+  match (io.stat(output), io.stat(other)) {
+    // A terminal or /dev/null keeps nothing, so it can be shared.
+    (some(a), some(b)) => a.is_same_file(b) and a.kind is not :char_device
+    (none, none) => {
+      // A save follows a link even if it leads to nothing yet.
+      a = resolve_link(output)
+      b = resolve_link(other)
+      io.is_within(a, b) and io.is_within(b, a)
+    }
+    else => false
+  }
 }
 
 fn write_results(options: Options, plan: Plan) {
