@@ -1,5 +1,5 @@
 import ./plan { FrameRate }
-import ./samples { Build, Pieces, all_in, generated, is_solid }
+import ./samples { Build, Pieces, all_in, generated, is_solid, level }
 import ./scene { parse }
 
 fn Shoe.heel(self, body: Body) -> Point {
@@ -47,6 +47,17 @@ test "a sole is never inside anything" (pieces: Pieces, build: Build?, fps: Fram
         }
       }
     }
+  }
+}
+
+test "a heel that lands against a toy doesn't tip the ankle back into it" {
+  scene =
+    level(300, `"forbidden": [{"from": 24, "to": 96, "height": 40}, {"from": 120, "to": 150}]`)
+  plan = Plan(scene, each(24, 120))
+  expect plan.steps[0].to == 96
+  for shoe in animate_shoe(plan, :left) {
+    back_of_ankle = shoe.heel(scene.body).moved_turned(0.0, ankle_height(scene.body), shoe.pitch)
+    expect not is_solid(scene.room, back_of_ankle.x, back_of_ankle.y)
   }
 }
 
