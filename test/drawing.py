@@ -105,6 +105,37 @@ def check_feet(model, svg, listed):
     assert landings == listed, "the picture and the list disagree"
 
 
+def corners(path):
+    """Where each line or curve of a shoe's outline ends."""
+    at = 0j
+    for command, text in re.findall(r"([A-Za-z])([^A-Za-z]+)", path.get("d")):
+        values = [float(number) for number in re.findall(r"-?(?:\d+\.?\d*|\.\d+)", text)]
+        assert command in "MHLlQ"
+        ends = [complex(values[0], at.imag)] if command == "H" else points(values)
+        for end in ends[1::2] if command == "Q" else ends:
+            at = at + end if command == "l" else end
+            yield at
+
+
+def is_solid(model, point):
+    cells = (math.floor(point.real + side * SHOE_ROUNDING) for side in (-1, 1))
+    return all(0 <= x < model.length and point.imag < model.tops[x] - SHOE_ROUNDING for x in cells)
+
+
+def check_uppers(model, svg):
+    """The rest of each shoe has to miss things too, as it rolls above the sole."""
+    for side in SIDES:
+        shoe = by_id(svg, f"{side}-shoe")
+        balls, *pitches = animations(shoe)
+        for half, half_pitches in zip(shoe.iterfind(f".//{SVG}path/.."), pitches, strict=True):
+            across, up = numbers(half.get("transform"))
+            outline = [complex(at.real * across, at.imag * up) for at in corners(half.find(SVG + "path"))]
+            for x, y, pitch in {(*ball, *pitch) for ball, pitch in zip(balls, half_pitches)}:
+                for corner in outline:
+                    point = complex(x, -y) + corner * cmath.rect(1, math.radians(-pitch))
+                    assert not is_solid(model, point), f"a shoe is inside something at {point}"
+
+
 def check_limbs(model, svg):
     _, _, width, height = numbers(svg.get("viewBox"))
     shifts = joints(svg, "camera")
@@ -185,6 +216,7 @@ def check_gap(model, svg, gap):
 def check_drawing(model, svg, fps, listed, gap):
     check_clock(svg, fps)
     check_feet(model, svg, listed)
+    check_uppers(model, svg)
     check_limbs(model, svg)
     check_room(model, svg, listed)
     check_gap(model, svg, gap)
