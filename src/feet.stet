@@ -20,7 +20,7 @@ table footwork(style: Style) -> Footwork {
 pub const ball_share = 0.66
 
 // A positive pitch, in degrees, raises the heel while the toes stay flat. A negative one raises the
-// toes. Either way the shoe stays above its flat outline, so it's clear wherever that outline is.
+// toes. Either way the sole stays above its flat outline, so it's clear wherever that outline is.
 pub data Shoe { ball: Point, pitch: F64 }
 
 fn Shoe.over(body: Body, heel: Point, pitch: F64) -> Shoe {
@@ -93,9 +93,25 @@ fn pitch_track(plan: Plan, foot: Foot) -> Track {
   track
 }
 
-// Nobody strikes a stair with their heel.
 fn landing_pitch(plan: Plan, step: Step) -> F64 {
-  pitch = footwork(step.style).landing
-  ground = plan.scene.room.ground
-  if ground[step.to] == ground[step.support] { pitch } else { max(pitch, 0.0) }
+  max(footwork(step.style).landing, -max_heel_strike(plan, step))
+}
+
+// How many degrees the toes may be raised as this step lands. Nobody strikes a stair with their
+// heel. Elsewhere, the back of the shoe leans as far as the toes rise, and has to miss whatever is
+// behind it on its way down.
+fn max_heel_strike(plan: Plan, step: Step) -> F64 {
+  room = plan.scene.room
+  floor = room.ground[step.to]
+  if floor != room.ground[step.support] { return 0.0 }
+
+  var degrees = 90.0
+  for x in max(step.from - plan.scene.body.foot, 0)..step.to {
+    height = room.skyline[x] - floor
+    if height > 0 {
+      degrees = min(degrees, F64(step.to - x - 1).atan2(F64(height)).to_degrees())
+    }
+  }
+
+  degrees
 }
