@@ -118,8 +118,9 @@ def corners(path):
 
 
 def is_solid(model, point):
-    cells = (math.floor(point.real + side * SHOE_ROUNDING) for side in (-1, 1))
-    return all(0 <= x < model.length and point.imag < model.tops[x] - SHOE_ROUNDING for x in cells)
+    left, right = math.floor(point.real - SHOE_ROUNDING), math.floor(point.real + SHOE_ROUNDING)
+    height = point.imag + SHOE_ROUNDING
+    return 0 <= left and right < model.length and height < model.tops[left] and height < model.tops[right]
 
 
 def check_uppers(model, svg):
@@ -131,8 +132,9 @@ def check_uppers(model, svg):
             across, up = numbers(half.get("transform"))
             outline = [complex(at.real * across, at.imag * up) for at in corners(half.find(SVG + "path"))]
             for x, y, pitch in {(*ball, *pitch) for ball, pitch in zip(balls, half_pitches)}:
+                ball, turn = complex(x, -y), cmath.rect(1, math.radians(-pitch))
                 for corner in outline:
-                    point = complex(x, -y) + corner * cmath.rect(1, math.radians(-pitch))
+                    point = ball + corner * turn
                     assert not is_solid(model, point), f"a shoe is inside something at {point}"
 
 
