@@ -34,10 +34,12 @@ A scene is JSON, in whole centimeters. The figure goes from left to right. Only 
 ```
 
 - `floor`: each section runs on from the one before, at its `height` (0 if left out). With `steps`,
-  it's a flight of equal stairs up or down to that height. The room can be a kilometer long.
+  it's a flight of equal stairs up or down to that height, from 0 if it's the first section. Each
+  tread has to hold the whole foot, or it's no foothold. The room can be a kilometer long.
 - `forbidden`: where no foot may land. One with a `height` is a toy, and the feet are lifted over it.
 - `body`: each part is from 5 to 500, and the defaults are above. From heel to heel, a step can span
-  1.2 legs, less its rise or drop. It can climb, descend or pass over half a leg.
+  1.2 legs, less its rise or drop. It can climb, descend or pass over half a leg, measured from the
+  lower foot.
 - `styles`: `stride` (or `walk`), `trudge` or `tiptoe` (or `sneak`). The figure strides until the first.
 - `start`: where the heels begin.
 
@@ -52,18 +54,20 @@ Proved of the plan, for every room, body and frame rate:
   It has the style of the place where its heel lands.
 - No series of such steps goes further than the plan does.
 - There's a gap exactly when the toes fall short of the floor's end. It runs from the toes to the next
-  foothold, or to the floor's end if there's none. Its reason, such as "too far to step", is true.
+  foothold, or to the floor's end if there's none. Its reason, such as "too far to step", is true of
+  the step to that foothold, though something further on may be the thing to move.
 
 Proved of the scene, once its JSON is decoded: the spots, the body and the start are the file's. The
 floor ends with its last section, each section ends at its height, and one without `steps` is level.
 
 The rest of reading a scene is only tested: decoding the JSON, spacing a flight's stairs, reading the
-styles, and which files are accepted or refused. That the steps are near each style's natural stride
-is only tested too. So is everything after the plan, which is the list, the picture and the exit code:
+styles, and which files are accepted or refused. So are how long a step takes, that it's near its
+style's natural stride, and everything after the plan, which is the list, the picture and the exit code:
 - The shoes are drawn on the listed footholds, land on the listed frames, and don't slide.
-- A sole never passes through a toy or a stair.
+- A shoe never passes through a toy or a stair.
 - The floor, the spots, the footprints and the gap are drawn where they are.
 - The limbs never stretch, the arms oppose the legs, and the limbs and the head stay in view.
+- No output overwrites the scene or the other output, even through a link or a redirection.
 
 The tests generate scene files with any body, start and frame rate, and with spots that overlap or
 cross a stair edge. test/walks.py runs the built command on the examples, the longest room and 300
@@ -74,5 +78,5 @@ checks that the listed frame is showing. No other browser has been tried.
 The drawing isn't proved free of panics. It checks at run time that the animation's numbers are
 finite and its keyframes are in order, and panics if they aren't.
 
-Only the feet are steered around things. In a tight spot, a shin or a hand is drawn in front of a
-toy or a stair that it overlaps.
+Only the feet are steered around things. In a tight spot, a leg, an arm or the head is drawn in front
+of a toy, a stair or a wall that it overlaps.

@@ -1,4 +1,5 @@
-// Chooses the part of the room that's in the picture. It pans only if the room doesn't fit.
+// Chooses the part of the room that's in the picture. It rises and falls with the floor, and pans
+// sideways only if the room is too long to fit.
 import ./body { Body }
 import ./geometry { Point }
 import ./plan { Plan, to_frames }
