@@ -1,24 +1,9 @@
 # Notes
 
 ## Open questions about the spec
-- The spec names three ways of moving (striding, trudging, tiptoeing), and also speaks of walking
-  and sneaking. Here `walk` is another name for `stride`, and `sneak` for `tiptoe`.
-- Does a figure on tiptoe need less floor? Here it doesn't: the whole sole has to be clear and level
-  in every style, so a raised heel never hangs over a toy.
-- The spec's last line gives WAV as the format for sound, but what it asks for is a list of frames
-  "for adding sound". So the command writes that list, and makes no sound itself.
-- Should more than the feet keep clear of things? Here a shin or a knee can overlap a tall toy, a
-  trudge that stops at a wall leans its head into it, and very long arms hang in front of the floor.
-  Steering them too would take new poses, or would turn some tight rooms into gaps.
-- May a heel overhang a stair? Here that counts as straddling its edge, so a flight whose treads are
-  shorter than the foot (24 cm by default) is a gap, unless one step passes over it.
 - Should a gap's reason name the cause? Here it describes the step to the nearest foothold. So a
   flight of short treads is "too high to step", and a narrow pit with boards beyond it is "too far
   down to step", though it's the treads or the boards that need changing.
-- Is a toy against the far wall a gap? Here the figure has only got across when its toes reach the
-  floor's end, so a spot or a stair edge within the last foot's length is one, and the exit code is 1.
-  The alternative is to let the scene say where the walk ends.
-- Are rates such as 29.97 needed? Here `--fps` is a whole number, and others are refused.
 
 ## Rules that must always hold
 1. No foot lands on a forbidden spot or straddles a stair edge.
@@ -33,6 +18,11 @@
 - The figure starts with its feet together, steps off with the left, and ends with them together.
   That closing step is a footfall too.
 - A scene whose start isn't clear, level floor is refused, and so is one with an unknown member.
+- `walk` and `sneak` are other names for `stride` and `tiptoe`.
+- The whole sole needs clear, level floor in every style, so a heel never overhangs a stair.
+- Only the feet keep clear of things.
+- A toy against the far wall is a gap: the figure has only got across when its toes reach the end.
+- There's no WAV, and frame rates are whole numbers.
 - A sole may touch the side of a spot or a stair edge, though the search prefers to leave some space.
 - The natural stride is 85% of the leg when striding, 62% on tiptoe and 48% when trudging. The style
   never limits the reach: a trudge takes a long step if it must.
