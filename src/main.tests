@@ -36,9 +36,65 @@ test "at a gap, the footfalls up to it are listed, at the chosen frame rate" wit
     expect run_command("blocked -o svg --fps 12") == CommandResult {
       exit_code: 1,
       stdout: "frame,seconds,foot,style,x,height\n12,1.000,left,stride,68,0\n18,1.500,right,stride,68,0\n",
-      stderr: "footsteps: stopped at a gap from 92 to 200: too far to step\n",
+      stderr: "footsteps: stopped at a gap from 92 to 200: too far to step\n"
+        + "footsteps: in the way: forbidden[0] from 92 to 200\n",
     }
   })
+}
+
+// Runs a scene that has a gap, and checks all that's said of it after "footsteps: ".
+fn expect_gap(source: Str, gap: Str, in_the_way: [Str]) {
+  scenarios.run(main, autostart: false, files: [("scene", source.bytes)], () => {
+    lines = in_the_way.map(thing => "footsteps: in the way: {thing}\n").join("")
+    run = run_command("scene -o svg")
+    expect run.exit_code == 1
+    expect run.stderr == "footsteps: stopped at a gap from {gap}\n{lines}"
+  })
+}
+
+test "the first tread that's too short is in the way, going up or down" with scenarios {
+  expect_gap(
+    `{"floor": [{"to": 200}, {"to": 486, "height": 260, "steps": 13}, {"to": 700, "height": 260}]}`,
+    "200 to 464: too high to step",
+    ["tread from 200 to 222, shorter than the foot of 24"],
+  )
+  expect_gap(
+    `{"floor": [{"to": 200, "height": 136}, {"to": 424, "steps": 8}, {"to": 700}], "body": {"foot": 34}}`,
+    "200 to 396: too far down to step",
+    ["tread from 200 to 228, shorter than the foot of 34"],
+  )
+}
+
+test "a board beyond a narrow pit is in the way" with scenarios {
+  expect_gap(
+    `{"floor": [{"to": 200}, {"to": 230, "height": -100}, {"to": 600}], "forbidden": [{"name": "creaky board", "from": 230, "to": 330}]}`,
+    "200 to 200: too far down to step",
+    ["creaky board from 230 to 330"],
+  )
+}
+
+test "the spots that begin within a reach are listed along the floor" with scenarios {
+  expect_gap(
+    `{"floor": [{"to": 600}], "forbidden": [{"name": "ball", "from": 296, "to": 310, "height": 14}, {"from": 295, "to": 300}, {"name": "rug", "from": 200, "to": 290}]}`,
+    "200 to 310: too far to step",
+    ["rug from 200 to 290", "forbidden[1] from 295 to 300"],
+  )
+}
+
+test "a spot comes before a tread that begins with it, and ends with the floor" with scenarios {
+  expect_gap(
+    `{"floor": [{"to": 390}, {"to": 400, "height": 10}], "forbidden": [{"name": "doll", "from": 390, "to": 398, "height": 12}]}`,
+    "390 to 400: no foothold ahead",
+    ["doll from 390 to 398", "tread from 390 to 400, shorter than the foot of 24"],
+  )
+}
+
+test "nothing is listed at a bare wall" with scenarios {
+  expect_gap(
+    `{"floor": [{"to": 200}, {"to": 400, "height": 41}]}`,
+    "200 to 200: too high to step",
+    [],
+  )
 }
 
 test "bad input is refused" with scenarios {
