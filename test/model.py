@@ -1,4 +1,5 @@
 """A plain version of the README's rules, which works from the scene file alone."""
+import re
 
 DEFAULT_BODY = {"leg": 80, "foot": 24, "torso": 50, "arm": 56, "head": 30}
 OTHER_NAMES = {"walk": "stride", "sneak": "tiptoe"}
@@ -69,3 +70,18 @@ class Model:
             return None
         ahead = filter(self.is_foothold, range(heel + 1, self.length))
         return heel + self.foot, next(ahead, self.length)
+
+    def in_the_way(self, toes):
+        """The lines that follow a gap's first, without "footsteps: "."""
+        edges = [x for x in range(1, self.length) if self.heights[x] != self.heights[x - 1]]
+        tread_ends = dict(zip(edges, edges[1:] + [self.length]))
+        things, has_tread = [], False
+        for x in range(toes, toes + 12 * self.leg // 10):
+            for index, spot in enumerate(self.spots):
+                if spot["from"] == x:
+                    name = re.sub(r"[\x00-\x1f\x85\u2028]", "\ufffd", spot.get("name") or f"forbidden[{index}]")
+                    things.append(f"{name} from {x} to {spot['to']}")
+            if x in tread_ends and tread_ends[x] - x < self.foot and not has_tread:
+                things.append(f"tread from {x} to {tread_ends[x]}, shorter than the foot of {self.foot}")
+                has_tread = True
+        return [f"in the way: {thing}" for thing in things]

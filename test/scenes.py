@@ -2,6 +2,7 @@
 from model import DEFAULT_BODY, Model
 
 STYLES = ("stride", "trudge", "tiptoe", "walk", "sneak")
+NAMES = (None, "", "ball", "creaky board", 'Zoë\'s "<b>"', "a\r\nb\x85c\u2028\x1b[31m", "very " * 300 + "long")
 
 # The longest room there can be, with clutter and changes of style all along it.
 LONGEST = {
@@ -46,4 +47,7 @@ def random_scene(rng):
     scene["styles"] = [
         {"from": x, "style": rng.choice(STYLES)} for x in rng.sample(range(end), rng.randint(0, 4))
     ]
+    for spot in scene["forbidden"]:
+        if (name := rng.choice(NAMES)) is not None:
+            spot["name"] = name
     return scene
