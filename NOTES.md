@@ -1,9 +1,7 @@
 # Notes
 
 ## Open questions about the spec
-- Should a gap's reason name the cause? Here it describes the step to the nearest foothold. So a
-  flight of short treads is "too high to step", and a narrow pit with boards beyond it is "too far
-  down to step", though it's the treads or the boards that need changing.
+None.
 
 ## Rules that must always hold
 1. No foot lands on a forbidden spot or straddles a stair edge.
@@ -13,6 +11,8 @@
 5. The listed frames are the very frames on which the feet land in the picture.
 6. No step is beyond the figure's reach, and its limbs never stretch.
 7. Each arm swings against the leg on its own side.
+8. At a gap, the animator is told of every spot and the first short tread within a reach of the toes,
+   and of nothing else.
 
 ## Other rules that a user would notice
 - The figure starts with its feet together, steps off with the left, and ends with them together.
@@ -35,6 +35,7 @@
 - A toy that overhangs a stair edge rests on the highest floor beneath it.
 - A gap runs from the toes to the next foothold, or to the floor's end if there's none. At a stair
   that's too tall or too deep, it has no width.
+- In a gap's lines, each line break or other control character in a name is shown as U+FFFD.
 - The picture shows the room's whole length if it fits, and otherwise pans to follow the figure. It
   always follows it up and down stairs, so a lower floor can go out of view. It takes in more wall or
   floor for a figure that needs it.

@@ -43,6 +43,23 @@ A scene is JSON, in whole centimeters. The figure goes from left to right. Only 
 - `styles`: `stride` (or `walk`), `trudge` or `tiptoe` (or `sneak`). The figure strides until the first.
 - `start`: where the heels begin.
 
+## At a gap
+Standard error says where the figure stopped, and then has a line for each thing in the way.
+
+    footsteps: stopped at a gap from 200 to 464: too high to step
+    footsteps: in the way: tread from 200 to 222, shorter than the foot of 24
+    footsteps: in the way: creaky board from 230 to 330
+
+This lists what's near, and no more: it doesn't say which thing, if any, is the cause.
+
+- It covers whatever begins from the toes to just short of one reach (1.2 legs, rounded down) beyond
+  them. With toes at 200 and the default body, that's from 200 to 295.
+- Every forbidden spot there is listed. One with no name, or an empty one, is `forbidden[N]`,
+  counting from 0 in the scene's order.
+- So is the first tread there that's shorter than the foot. A tread is level floor from a stair edge
+  to the next edge, or to the floor's end.
+- The lines are in order of where things begin. At a tie, spots come first, in the scene's order.
+
 ## What's proved, and what's tested
 Proved of the plan, for every room, body and frame rate:
 - Every scene that's accepted gets a plan. The search never panics, and always ends.
@@ -56,6 +73,9 @@ Proved of the plan, for every room, body and frame rate:
 - There's a gap exactly when the toes fall short of the floor's end. It runs from the toes to the next
   foothold, or to the floor's end if there's none. Its reason, such as "too far to step", is true of
   the step to that foothold, though something further on may be the thing to move.
+- The things found in the way are every spot and the first short tread that begin within a reach of
+  the gap's start, and nothing else. Each is found once, in the order above. Turning them into lines,
+  and printing and drawing those, is only tested.
 
 Proved of the scene, once its JSON is decoded: the spots, the body and the start are the file's. The
 floor ends with its last section, each section ends at its height, and one without `steps` is level.

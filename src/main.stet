@@ -4,6 +4,7 @@ import file_details { resolve_link }
 import io
 import system
 import ./footfalls { footfalls_csv }
+import ./obstacles { obstacle_lines }
 import ./picture { draw }
 import ./plan { FrameRate, Plan }
 import ./scene { InvalidScene, parse }
@@ -35,7 +36,12 @@ fn main() -> u8 {
   write_results(options, plan) catch e { return report(write_failed, "{e}") }
 
   gap = plan.gap else return 0
-  report(stopped_at_gap, "stopped at a gap from {gap.from} to {gap.to}: {gap.reason.message}")
+  io.print_error("footsteps: stopped at a gap from {gap.from} to {gap.to}: {gap.reason.message}")
+
+  // These don't go through `report`, which would cut a long name's line short.
+  for line in obstacle_lines(plan.scene, gap) { io.print_error("footsteps: {line}") }
+
+  stopped_at_gap
 }
 
 data Overwrite { message: Text }
