@@ -60,6 +60,8 @@ This lists what's near, and no more: it doesn't say which thing, if any, is the 
   to the next edge, or to the floor's end.
 - The lines are in order of where things begin. At a tie, spots come first, in the scene's order.
 
+In the picture, the gap's mark shows the first three of these lines beneath its reason.
+
 ## What's proved, and what's tested
 Proved of the plan, for every room, body and frame rate:
 - Every scene that's accepted gets a plan. The search never panics, and always ends.
@@ -86,6 +88,7 @@ style's natural stride, and everything after the plan, which is the list, the pi
 - The shoes are drawn on the listed footholds, land on the listed frames, and don't slide.
 - A shoe never passes through a toy or a stair.
 - The floor, the spots, the footprints and the gap are drawn where they are.
+- The lines at a gap are printed, and the first three are drawn in view and clear of the figure.
 - The limbs never stretch, the arms oppose the legs, and the limbs and the head stay in view.
 - No output overwrites the scene or the other output, even through a link or a redirection.
 
@@ -93,7 +96,8 @@ The tests generate scene files with any body, start and frame rate, and with spo
 cross a stair edge. test/walks.py runs the built command on the examples, the longest room and 300
 random scenes. It reads each saved SVG back frame by frame, and compares it with the list and with a
 plain model of the rules. test/browser.py goes to each of the nursery's footfalls in Chromium, and
-checks that the listed frame is showing. No other browser has been tried.
+checks that the listed frame is showing. test/captions.py has it measure the words at a gap, for
+figures of every extreme shape. No other browser has been tried.
 
 The drawing isn't proved free of panics. It checks at run time that the animation's numbers are
 finite and its keyframes are in order, and panics if they aren't.

@@ -20,4 +20,9 @@ pub fn Body.lift(self) -> Int { @leg / 2 }
 // About how much room the figure takes, with its hat. The picture is scaled to this.
 pub fn Body.stature(self) -> Int { max(@leg + @torso + @head * 2, max(@arm, @foot) * 3 / 2) }
 
+// Lettering and trim are drawn for a figure of this stature, and scaled to the real one.
+const usual_stature = 190.0
+
+pub fn Body.trim_scale(self) -> F64 { F64(@stature()) / usual_stature }
+
 expect Body {}.reach() == 96 and Body {}.lift() == 40

@@ -1,6 +1,7 @@
 // Chooses the part of the room that's in the picture. It rises and falls with the floor, and pans
 // sideways only if the room is too long to fit.
 import ./body { Body }
+import ./caption { Caption }
 import ./geometry { Point }
 import ./plan { Plan, to_frames }
 import ./track { Track, smoothed }
@@ -17,11 +18,15 @@ pub fn Camera.following(plan: Plan) -> Camera {
   height = stature * 1.8
   width = height * F64(picture_width) / F64(picture_height)
 
-  // The wall shows on both sides of the room, and there's more where a gap's label may need it.
+  // The wall shows on both sides of the room, and there's more where a gap's caption may need it.
   wall = max(stature * 0.4, overhang(scene.body))
   left_end = -wall
-  right_end =
-    F64(scene.room.length()) + (if plan.gap is none { wall } else { max(wall, stature * 0.9) })
+  var right_end = F64(scene.room.length()) + wall
+  if plan.gap is some(gap) {
+    caption_end = F64(gap.from) + Caption.of(scene, gap).end * scene.body.trim_scale()
+    right_end = max(right_end, max(F64(scene.room.length()) + stature * 0.9, caption_end))
+  }
+
   slack = right_end - left_end - width
 
   // Very long arms hang below the floor, so the view then reaches further down.

@@ -1,5 +1,6 @@
 // Draws what stands still: the room, its clutter, and the marks that show the plan.
 import markup
+import ./caption { Caption }
 import ./gap { Gap }
 import ./plan { Plan, Step }
 import ./room { Room, Spot }
@@ -7,14 +8,9 @@ import ./scene { Scene }
 import ./style { StyleChange }
 import ./svg { number }
 
-// Lettering and trim are drawn for a figure of this stature, and scaled to the real one.
-const usual_stature = 190.0
-
-fn trim_scale(scene: Scene) -> F64 { F64(scene.body.stature()) / usual_stature }
-
 // A transform to a point of the room, for drawing lettering and trim there.
 fn trim_at(scene: Scene, x: F64, height: Int) -> Text {
-  "translate({number(x)} {-height}) scale({trim_scale(scene).to_fixed(4)})"
+  "translate({number(x)} {-height}) scale({scene.body.trim_scale().to_fixed(4)})"
 }
 
 // The wall and the floor go on for `margin` beyond the room, to fill the picture.
@@ -37,7 +33,7 @@ fn backdrop(scene: Scene, margin: Int) -> Html {
   bottom = margin - lowest
   right = room.length() + margin
   surface = "M{-margin} {-room.ground[0]}{outline(room, 0, room.length())}H{right}"
-  scale = trim_scale(scene).to_fixed(4)
+  scale = scene.body.trim_scale().to_fixed(4)
   """
     <pattern id="wallpaper" width="56" height="72" patternUnits="userSpaceOnUse" patternTransform="scale({scale})">
     <path d="M0 0h56v72H0z" fill="#faf1de"/><path d="M14 10l5 8-5 8-5-8zM42 46l5 8-5 8-5-8z" fill="#f2e4c6"/>
@@ -87,7 +83,7 @@ fn draw_spot(scene: Scene, spot: Spot, index: Int) -> Html {
 
 // A striped band, set into the floor.
 fn board(scene: Scene, spot: Spot) -> Html {
-  depth = 6.0 * trim_scale(scene)
+  depth = 6.0 * scene.body.trim_scale()
   path = "M{spot.from} {-scene.room.ground[spot.from]}{outline(scene.room, spot.from, spot.to)}"
   """
     <path class="board" d="{path}" transform="translate(0 {number(depth / 2.0)})" fill="none" stroke="url(#hazard)" stroke-width="{number(depth)}"/>
@@ -116,7 +112,7 @@ fn footprint(scene: Scene, step: Step) -> Html {
   }
 
   foot = F64(scene.body.foot)
-  length = foot / trim_scale(scene)
+  length = foot / scene.body.trim_scale()
   at = trim_at(scene, F64(step.to) + foot / 2.0, scene.room.ground[step.to])
   y = if step.to == step.support { 16 } else { 2 }
   """
@@ -127,15 +123,28 @@ fn footprint(scene: Scene, step: Step) -> Html {
 
 // A red band from the toes to the next foothold. It's wide enough to see even at a sheer wall.
 fn mark_gap(scene: Scene, gap: Gap) -> Html {
-  width = number(max(F64(gap.to - gap.from) / trim_scale(scene), 6.0))
+  width = number(max(F64(gap.to - gap.from) / scene.body.trim_scale(), 6.0))
   size = if gap.to > gap.from { "gap of {gap.to - gap.from} cm" } else { "gap" }
+  caption = Caption.of(scene, gap)
+  x = number(caption.indent)
+
+  // The last line stays just above the band, so the others move up to make room.
+  spacing = 13
+  reason_y = -128 - spacing * caption.lines.size
+  var lines = List<Html>()
+  for i, line in caption.lines {
+    lines.push(
+      "<text x=\"{x}\" y=\"{reason_y + spacing * (i + 1)}\" font-size=\"{number(line.font_size, 4)}\">{line.text}</text>\n"
+    )
+  }
+
   """
     <g id="gap" transform="{trim_at(scene, F64(gap.from), scene.room.ground[gap.from - 1])}" fill="#d3202f">
     <rect y="-120" width="{width}" height="128" fill-opacity=".16" stroke="#d3202f" stroke-width="1.5" stroke-dasharray="6 4"/>
     <g text-anchor="start" stroke="#faf1de" stroke-width="3" paint-order="stroke">
-    <text x="48" y="-142" font-size="15" font-weight="bold">{size}</text>
-    <text x="48" y="-128" font-size="12">{gap.reason.message}</text>
-    </g>
+    <text x="{x}" y="{reason_y - 14}" font-size="15" font-weight="bold">{size}</text>
+    <text x="{x}" y="{reason_y}" font-size="12">{gap.reason.message}</text>
+    {lines}</g>
     </g>
 
     """

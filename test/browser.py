@@ -3,17 +3,16 @@
 import csv
 import json
 import os
-import re
-import shutil
 import subprocess
-import sys
 from pathlib import Path
+
+from chromium import evaluate
 
 NURSERY = Path(__file__).resolve().parent.parent / "examples" / "nursery.json"
 
-# Replaces the page with the times at which the shoe isn't where the listed frame has it.
+# Returns the times at which the shoe isn't where the listed frame has it.
 SEEK = """
-function seek() {
+function run() {
   const svg = document.querySelector("svg"), missed = [];
   svg.pauseAnimations();
   for (const row of rows) {
@@ -26,31 +25,13 @@ function seek() {
       if (Math.hypot(shown.e - x, shown.f - y) > 0.01) missed.push(time);
     }
   }
-  document.body.textContent = JSON.stringify(missed);
+  return missed;
 }
-
-// The picture's clock only starts after the load event.
-onload = () => setTimeout(seek, 50);
 """
 
-chromium = shutil.which("chromium")
-if not chromium:
-    Path(os.environ["SKIP_FILE"]).write_text("Chromium isn't installed")
-    sys.exit()
-
-
-def output(*command):
-    return subprocess.run(command, capture_output=True, text=True, check=True, timeout=120).stdout
-
-
 for fps in (24, 25, 120):
-    listed = output(os.environ["PROGRAM"], NURSERY, "-o", "walk.svg", "--fps", str(fps))
+    command = [os.environ["PROGRAM"], NURSERY, "-o", "walk.svg", "--fps", str(fps)]
+    listed = subprocess.run(command, capture_output=True, text=True, check=True, timeout=120).stdout
     rows = list(csv.DictReader(listed.splitlines()))
-    script = f"const fps = {fps}, rows = {json.dumps(rows)};{SEEK}"
-    Path("page.html").write_text(f"<script>{script}</script>{Path('walk.svg').read_text()}")
-    page = output(
-        chromium, "--headless", "--no-sandbox", "--disable-gpu", "--disable-background-networking",
-        "--user-data-dir=profile", "--virtual-time-budget=2000", "--dump-dom", "page.html",
-    )
-    missed = json.loads(re.search(r"<body>(\[.*\])</body>", page)[1])
+    missed = evaluate(f"const fps = {fps}, rows = {json.dumps(rows)};{SEEK}", Path("walk.svg").read_text())
     assert rows and not missed, f"at {fps} fps, the listed frame isn't showing at {missed}"
