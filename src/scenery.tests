@@ -48,3 +48,24 @@ test "a spot's name can't break the picture" {
   expect drawn(level(300, `"forbidden": [{"from": 50, "to": 70, "name": "<b>&\u0001"}]`))
     .contains(">&lt;b&gt;&amp;\u{fffd}</text>")
 }
+
+// How far beneath the floor this name is written.
+fn depth_of(name: Str, svg: Str) -> Int {
+  line = svg.lines().first_where(line => line.contains(">{name}</text>")) else panic("it's drawn")
+  after = line.cut_text(`)" y="`).1 else panic("a name has a depth")
+  after.cut('"').0.to_int() else panic("a depth is whole")
+}
+
+test "names take turns along the floor, however they're listed" {
+  train = `{"name": "wooden train", "from": 150, "to": 175, "height": 12}`
+  ball = `{"name": "ball", "from": 380, "to": 395, "height": 15}`
+  board = `{"name": "creaky board", "from": 175, "to": 200}`
+  unnamed = `{"from": 170, "to": 180}`
+  spots = each(
+    "{train}, {ball}, {board}",
+    "{board}, {train}, {ball}",
+    "{train}, {unnamed}, {board}, {ball}",
+  )
+  svg = drawn(level(500, "\"forbidden\": [{spots}]"))
+  expect ["wooden train", "creaky board", "ball"].map(name => depth_of(name, svg)) == [36, 48, 36]
+}
