@@ -199,6 +199,17 @@ def check_room(model, svg, listed):
     ], "the footprints and the list disagree"
 
 
+def check_names(model, svg):
+    names = [text for text in svg.iterfind(f".//{SVG}text[@transform]") if text.text]
+    drawn = [(numbers(text.get("transform"))[0], int(text.get("y")), text.text) for text in names]
+    named = sorted(((spot["from"] + spot["to"]) / 2, spot["name"]) for spot in model.spots if spot.get("name"))
+    assert sorted((x, y) for x, y, _ in drawn) == sorted(
+        (middle, (36, 48)[turn % 2]) for turn, (middle, _) in enumerate(named)
+    ), "the names don't take turns along the floor"
+    written = {(x, text) for x, _, text in drawn}
+    assert all((x, name) in written for x, name in named if name.isprintable()), "a name isn't at its spot"
+
+
 def check_gap(model, svg, gap):
     mark = by_id(svg, "gap")
     assert (mark is None) == (gap is None), "a gap is marked exactly when there is one"
@@ -229,4 +240,5 @@ def check_drawing(model, svg, fps, listed, gap):
     check_uppers(model, svg)
     check_limbs(model, svg)
     check_room(model, svg, listed)
+    check_names(model, svg)
     check_gap(model, svg, gap)

@@ -67,6 +67,7 @@ def check(scene, fps):
         "started late": model.start > 0 and rows,
         "crossed overlapping spots": len(set().union(*crossed)) < sum(map(len, crossed)),
         "crossed a spot on an edge": any(len({model.heights[x] for x in s}) > 1 for s in crossed),
+        "had several names": sum(bool(spot.get("name")) for spot in model.spots) > 1,
         "walked on the shortest legs": model.leg == 5 and rows,
         "walked on the longest legs": model.leg == 500 and rows,
     }
