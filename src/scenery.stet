@@ -19,6 +19,7 @@ pub fn draw_scenery(plan: Plan, margin: Int) -> Html {
   var parts: List<Html> = [backdrop(scene, margin)]
   for change in scene.styles { parts.push(style_sign(scene, change)) }
   for index, spot in scene.room.spots { parts.push(draw_spot(scene, spot, index)) }
+  parts.push(spot_names(scene))
   for step in plan.steps { parts.push(footprint(scene, step)) }
 
   if plan.gap is some(gap) { parts.push(mark_gap(scene, gap)) }
@@ -69,16 +70,29 @@ fn style_sign(scene: Scene, change: StyleChange) -> Html {
 }
 
 fn draw_spot(scene: Scene, spot: Spot, index: Int) -> Html {
-  ground = scene.room.ground
-  middle = F64(spot.from + spot.to) / 2.0
-  below = ground[(spot.from + spot.to) / 2]
-  shape = if spot.height == 0 { board(scene, spot) } else { toy(spot, spot.base(ground), index) }
+  shape = if spot.height == 0 {
+    board(scene, spot)
+  } else {
+    toy(spot, spot.base(scene.room.ground), index)
+  }
 
-  // Names take turns on two lines, so that neighbors don't run together.
-  """
-    {shape}<text transform="{trim_at(scene, middle, below)}" y="{36 + index % 2 * 12}" font-size="10" fill="#6b3f1d">{spot.name}</text>
+  "{shape}\n"
+}
 
-    """
+// Names take turns on two lines, in order along the floor, so that neighbors don't run together.
+fn spot_names(scene: Scene) -> Html {
+  named = scene.room.spots.filter(spot => not spot.name.is_empty())
+  var parts = List<Html>()
+  for turn, spot in named.sorted_by(spot => (spot.from + spot.to, spot.name[..])) {
+    middle = F64(spot.from + spot.to) / 2.0
+    below = scene.room.ground[(spot.from + spot.to) / 2]
+    parts.push("""
+      <text transform="{trim_at(scene, middle, below)}" y="{36 + turn % 2 * 12}" font-size="10" fill="#6b3f1d">{spot.name}</text>
+
+      """)
+  }
+
+  Html.join(parts)
 }
 
 // A striped band, set into the floor.

@@ -69,3 +69,10 @@ test "names take turns along the floor, however they're listed" {
   svg = drawn(level(500, "\"forbidden\": [{spots}]"))
   expect ["wooden train", "creaky board", "ball"].map(name => depth_of(name, svg)) == [36, 48, 36]
 }
+
+test "names with the same middle get the same lines, whichever is listed first" {
+  rug = `{"name": "rug", "from": 100, "to": 140}`
+  ball = `{"name": "ball", "from": 115, "to": 125}`
+  svg = drawn(level(300, "\"forbidden\": [{each("{rug}, {ball}", "{ball}, {rug}")}]"))
+  expect depth_of("ball", svg) == 36 and depth_of("rug", svg) == 48
+}
