@@ -76,3 +76,20 @@ test "names with the same middle get the same lines, whichever is listed first" 
   svg = drawn(level(300, "\"forbidden\": [{each("{rug}, {ball}", "{ball}, {rug}")}]"))
   expect depth_of("ball", svg) == 36 and depth_of("rug", svg) == 48
 }
+
+// Where each toy begins, from the back of the picture to the front.
+fn toys_in(spots: Str) -> List<Int> {
+  drawn(level(500, "\"forbidden\": [{spots}]")).lines().filter_map(line => {
+    (try line.strip_prefix(`<rect class="toy" x="`)).cut('"').0.to_int()
+  })
+}
+
+test "the toy with the smaller area is in front, and at a tie the later one is" {
+  block = `{"name": "block", "from": 160, "to": 172, "height": 10}`
+  drum = `{"name": "drum", "from": 150, "to": 185, "height": 25}`
+  expect toys_in(each("{block}, {drum}", "{drum}, {block}")) == [150, 160]
+
+  skittle = `{"from": 165, "to": 169, "height": 30}`
+  expect toys_in("{block}, {skittle}") == [160, 165]
+  expect toys_in("{skittle}, {block}") == [165, 160]
+}
