@@ -179,6 +179,17 @@ def outline_heights(path):
     return heights
 
 
+def check_layers(svg, toys, in_scene_order):
+    """What's drawn later is in front. A toy is (x, y, width, height)."""
+    for area in {width * height for _, _, width, height in toys}:
+        drawn, listed = ([toy for toy in order if toy[2] * toy[3] == area] for order in (toys, in_scene_order))
+        assert drawn == listed, "at a tie, the later toy isn't in front"
+    for behind, in_front in zip(toys, toys[1:]):
+        assert behind[2] * behind[3] >= in_front[2] * in_front[3], "a larger toy is in front of a smaller one"
+    kinds = [shape.get("class") for shape in svg.iter() if shape.get("class") in ("board", "toy")]
+    assert kinds == sorted(kinds), "a board is in front of a toy"
+
+
 def check_room(model, svg, listed):
     floor = outline_heights(by_id(svg, "floor"))
     assert [floor[x] for x in range(model.length)] == model.heights, "the floor is misdrawn"
@@ -186,7 +197,9 @@ def check_room(model, svg, listed):
         tuple(int(toy.get(name)) for name in ("x", "y", "width", "height"))
         for toy in svg.iterfind(".//*[@class='toy']")
     ]
-    assert toys == [(left, -top, right - left, top - bottom) for left, right, bottom, top in model.toys]
+    expected = [(left, -top, right - left, top - bottom) for left, right, bottom, top in model.toys]
+    assert sorted(toys) == sorted(expected), "a toy is misdrawn"
+    check_layers(svg, toys, expected)
     assert [outline_heights(board) for board in svg.iterfind(".//*[@class='board']")] == [
         {x: model.heights[x] for x in range(spot["from"], spot["to"])}
         for spot in model.spots
