@@ -33,6 +33,7 @@ None.
 - Each frame appears 4 ms before its time, so that a player that's set to a listed time shows it.
 - The figure only goes forward, never jumps, and never stands on a toy. A narrow pit is stepped over.
 - A toy that overhangs a stair edge rests on the highest floor beneath it.
+- A toy is drawn in front of any board, and names are in front of both.
 - Spots without names take no turn on the two lines of names. Where middles tie, the names decide the
   order, so that the scene's order never matters.
 - A gap runs from the toes to the next foothold, or to the floor's end if there's none. At a stair

@@ -37,6 +37,7 @@ A scene is JSON, in whole centimeters. The figure goes from left to right. Only 
   it's a flight of equal stairs up or down to that height, from 0 if it's the first section. Each
   tread has to hold the whole foot, or it's no foothold. The room can be a kilometer long.
 - `forbidden`: where no foot may land. One with a `height` is a toy, and the feet are lifted over it.
+  Where toys overlap, the one with the smaller area is in front, and at a tie the later one is.
   Names are written beneath the floor, and take turns on two lines in order of their spots' middles.
   Three long names close together may still touch, and so may two on stairs of different heights.
 - `body`: each part is from 5 to 500, and the defaults are above. From heel to heel, a step can span
@@ -90,7 +91,7 @@ style's natural stride, and everything after the plan, which is the list, the pi
 - The shoes are drawn on the listed footholds, land on the listed frames, and don't slide.
 - A shoe never passes through a toy or a stair.
 - The floor, the spots, the footprints and the gap are drawn where they are.
-- Names take turns on their two lines, however the spots are listed.
+- Names take turns on their two lines, however the spots are listed, and smaller toys are in front.
 - The lines at a gap are printed, and the first three are drawn in view and clear of the figure.
 - The limbs never stretch, the arms oppose the legs, and the limbs and the head stay in view.
 - No output overwrites the scene or the other output, even through a link or a redirection.

@@ -18,7 +18,7 @@ pub fn draw_scenery(plan: Plan, margin: Int) -> Html {
   scene = plan.scene
   var parts: List<Html> = [backdrop(scene, margin)]
   for change in scene.styles { parts.push(style_sign(scene, change)) }
-  for index, spot in scene.room.spots { parts.push(draw_spot(scene, spot, index)) }
+  parts.push(draw_spots(scene))
   parts.push(spot_names(scene))
   for step in plan.steps { parts.push(footprint(scene, step)) }
 
@@ -69,15 +69,23 @@ fn style_sign(scene: Scene, change: StyleChange) -> Html {
     """
 }
 
-fn draw_spot(scene: Scene, spot: Spot, index: Int) -> Html {
-  shape = if spot.height == 0 {
-    board(scene, spot)
-  } else {
-    toy(spot, spot.base(scene.room.ground), index)
+// What's drawn later is in front. Boards go first, since one that climbs a stair could cover a
+// small toy. The toys then go from the largest down, and in the scene's order at a tie.
+fn draw_spots(scene: Scene) -> Html {
+  spots = scene.room.spots
+  var parts = List<Html>(), toys = List<Int>()
+  for index, spot in spots {
+    if spot.height == 0 { parts.push(board(scene, spot)) } else { toys.push(index) }
   }
 
-  "{shape}\n"
+  for index in toys.sorted_by(index => -area(spots[index])) {
+    parts.push(toy(spots[index], spots[index].base(scene.room.ground), index))
+  }
+
+  Html.join(parts)
 }
+
+fn area(spot: Spot) -> Int { (spot.to - spot.from) * spot.height }
 
 // Names take turns on two lines, in order along the floor, so that neighbors don't run together.
 fn spot_names(scene: Scene) -> Html {
@@ -101,6 +109,7 @@ fn board(scene: Scene, spot: Spot) -> Html {
   path = "M{spot.from} {-scene.room.ground[spot.from]}{outline(scene.room, spot.from, spot.to)}"
   """
     <path class="board" d="{path}" transform="translate(0 {number(depth / 2.0)})" fill="none" stroke="url(#hazard)" stroke-width="{number(depth)}"/>
+
     """
 }
 
@@ -115,6 +124,7 @@ fn toy(spot: Spot, base: Int, index: Int) -> Html {
   """
     <rect class="toy" x="{spot.from}" y="{-base - spot.height}" width="{width}" height="{spot.height}" fill="{toy_colors[index % toy_colors.size]}"/>
     <g transform="translate({spot.from} {-base - spot.height}) scale({number(F64(width) / 10.0)} {number(F64(spot.height) / 10.0)})" fill="#ffd95e">{if width * 4 >= spot.height * 5 { drum } else { block }}</g>
+
     """
 }
 
