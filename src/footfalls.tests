@@ -1,0 +1,45 @@
+import ./scene { parse }
+
+// Checks the list's rows, which are given with a space between them.
+fn expect_rows(source: Str, rows: Str) {
+  expect footfalls_csv(Plan(parse(source), 24))
+    == "frame,seconds,foot,style,x,height\n{rows.replace(" ", "\n")}\n"
+}
+
+test "the footfalls up to each kind of gap" {
+  expect_rows(
+    `{"floor": [{"to": 200}, {"to": 486, "height": 260, "steps": 13}, {"to": 700, "height": 260}]}`,
+    "24,1.000,left,stride,59,0 36,1.500,right,stride,118,0 48,2.000,left,stride,176,0 60,2.500,right,stride,176,0",
+  )
+  expect_rows(
+    `{"floor": [{"to": 200}, {"to": 230, "height": -100}, {"to": 600}], "forbidden": [{"name": "creaky board", "from": 230, "to": 330}]}`,
+    "24,1.000,left,stride,59,0 36,1.500,right,stride,118,0 48,2.000,left,stride,176,0 60,2.500,right,stride,176,0",
+  )
+  expect_rows(
+    `{"floor": [{"to": 200, "height": 136}, {"to": 424, "steps": 8}, {"to": 700}], "body": {"foot": 34}}`,
+    "24,1.000,left,stride,83,136 36,1.500,right,stride,166,136 48,2.000,left,stride,166,136",
+  )
+  expect_rows(
+    `{"floor": [{"to": 600}], "forbidden": [{"name": "ball", "from": 296, "to": 310, "height": 14}, {"from": 295, "to": 300}, {"name": "rug", "from": 200, "to": 290}]}`,
+    "24,1.000,left,stride,59,0 36,1.500,right,stride,118,0 48,2.000,left,stride,176,0 60,2.500,right,stride,176,0",
+  )
+  expect_rows(
+    `{"floor": [{"to": 390}, {"to": 400, "height": 10}], "forbidden": [{"name": "doll", "from": 390, "to": 398, "height": 12}]}`,
+    "24,1.000,left,stride,74,0 36,1.500,right,stride,147,0 48,2.000,left,stride,220,0 60,2.500,right,stride,293,0 72,3.000,left,stride,366,0 84,3.500,right,stride,366,0",
+  )
+  expect_rows(
+    `{"floor": [{"to": 200}, {"to": 400, "height": 41}]}`,
+    "24,1.000,left,stride,59,0 36,1.500,right,stride,118,0 48,2.000,left,stride,176,0 60,2.500,right,stride,176,0",
+  )
+}
+
+test "the footfalls over toys that touch or overlap" {
+  expect_rows(
+    `{"floor": [{"to": 500}], "forbidden": [{"name": "wooden train", "from": 150, "to": 175, "height": 12}, {"name": "ball", "from": 380, "to": 395, "height": 15}, {"name": "creaky board", "from": 175, "to": 200}]}`,
+    "24,1.000,left,stride,59,0 36,1.500,right,stride,118,0 50,2.083,left,stride,206,0 64,2.667,right,stride,273,0 76,3.167,left,stride,339,0 90,3.750,right,stride,408,0 104,4.333,left,stride,476,0 116,4.833,right,stride,476,0",
+  )
+  expect_rows(
+    `{"floor": [{"to": 500}], "forbidden": [{"name": "block", "from": 160, "to": 172, "height": 10}, {"name": "drum", "from": 150, "to": 185, "height": 25}]}`,
+    "24,1.000,left,stride,57,0 36,1.500,right,stride,113,0 51,2.125,left,stride,194,0 66,2.750,right,stride,265,0 78,3.250,left,stride,336,0 90,3.750,right,stride,406,0 102,4.250,left,stride,476,0 114,4.750,right,stride,476,0",
+  )
+}
