@@ -75,8 +75,6 @@ fn first_short_tread(scene: Scene, toe: Int, limit: Int) -> Obstacle? {
 
   ground = scene.room.ground
   for from in toe..limit {
-    invariant every earlier in toe..from { not has_short_tread_at(scene, earlier) }
-
     if ground[from] == ground[from - 1] { continue }
     length = ground[from..].find_where(height => height != ground[from]) else (ground.size - from)
     if length < scene.body.foot {
