@@ -39,13 +39,14 @@ spec fn Obstacle.rank(self, scene: Scene) -> Int {
   }
 }
 
-fn find_obstacles(scene: Scene, toe: Int) -> List<Obstacle> {
-  require 0 < toe < scene.room.length()
-  claim every thing: Obstacle { result.has(thing) == thing.is_in_the_way(scene, toe) }
+fn find_obstacles(scene: Scene, gap: Gap) -> List<Obstacle> {
+  require 0 < gap.from < scene.room.length()
+  claim every thing: Obstacle { result.has(thing) == thing.is_in_the_way(scene, gap.from) }
   claim every i in 1..result.size {
     (result[i - 1].from, result[i - 1].rank(scene)) < (result[i].from, result[i].rank(scene))
   }
 
+  toe = gap.from
   limit = min(toe + scene.body.reach(), scene.room.length())
   var found = List<Obstacle>()
   for index, spot in scene.room.spots {
@@ -87,7 +88,7 @@ fn first_short_tread(scene: Scene, toe: Int, limit: Int) -> Obstacle? {
 
 // Returns a line for each thing in the way.
 pub fn obstacle_lines(scene: Scene, gap: Gap) -> List<Text> {
-  find_obstacles(scene, gap.from).map(thing => "in the way: {thing.describe(scene)}")
+  find_obstacles(scene, gap).map(thing => "in the way: {thing.describe(scene)}")
 }
 
 fn Obstacle.describe(self, scene: Scene) -> Text {
