@@ -1,7 +1,9 @@
 # Notes
 
 ## Open questions about the spec
-None.
+- Should names on stairs do more to avoid each other? Here the two lines are measured from the floor
+  at each spot's middle, so across a rise of about 12 cm, one name's second line meets the next one's
+  first.
 
 ## Rules that must always hold
 1. No foot lands on a forbidden spot or straddles a stair edge.
