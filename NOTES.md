@@ -1,20 +1,24 @@
 # Notes
 
 ## Open questions about the spec
-- Should names on stairs do more to avoid each other? Here the two lines are measured from the floor
-  at each spot's middle, so across a rise of about 12 cm, one name's second line meets the next one's
-  first.
+- Should a gap say so when a mark is what stops the figure? A mark at the bottom of a pit that could
+  be stepped over gives "too far down to step", like any other gap, and the mark isn't named.
 
 ## Rules that must always hold
 1. No foot lands on a forbidden spot or straddles a stair edge.
 2. Left and right feet strictly alternate, and at least one is always planted.
-3. The figure stops short only if no way leads further, and then the gap is marked.
+3. The figure stops short of the end only if no way through the marks leads further, and then the gap
+   is marked.
 4. A foot never passes through a toy or a stair, and a planted foot never slides.
 5. The listed frames are the very frames on which the feet land in the picture.
 6. No step is beyond the figure's reach, and its limbs never stretch.
 7. Each arm swings against the leg on its own side.
 8. At a gap, the animator is told of every spot and the first short tread within a reach of the toes,
    and of nothing else.
+9. The figure never passes a mark without landing on it, and never passes the end.
+10. Every mark that's reached has its footfall on its frame, if it has one, in the list and the picture.
+11. A `frame` or a `hold` never changes a foothold, and the rules above hold at any pace.
+12. A scene with no marks and no end gives the list and the picture that it did before there were any.
 
 ## Other rules that a user would notice
 - The figure starts with its feet together, steps off with the left, and ends with them together.
@@ -23,7 +27,16 @@
 - `walk` and `sneak` are other names for `stride` and `tiptoe`.
 - The whole sole needs clear, level floor in every style, so a heel never overhangs a stair.
 - Only the feet keep clear of things.
-- A toy against the far wall is a gap: the figure has only got across when its toes reach the end.
+- With no `end`, a toy against the far wall is a gap: the figure has only got across when its toes
+  reach the floor's end.
+- An `end` at the start is allowed, and the figure just stands there.
+- Of two marks at one place, the later in the scene is refused. When holds add up to too much, it's the
+  one that takes the total over, in the scene's order. Marks beyond a gap count toward that total.
+- The earliest frame that a refusal gives can be over 100,000. Then an earlier mark has to give way.
+- A hurried or slowed step keeps the proportion of its pause to its swing, as far as it can with one
+  frame for the pause and four for the swing.
+- A hold freezes the camera and the hat too. A hold of 0 is no hold, and its flag shows no length.
+- Marks and an end that lie beyond a gap are flagged too.
 - There's no WAV, and frame rates are whole numbers.
 - A sole may touch the side of a spot or a stair edge, though the search prefers to leave some space.
 - The natural stride is 85% of the leg when striding, 62% on tiptoe and 48% when trudging. The style
@@ -36,6 +49,7 @@
 - The figure only goes forward, never jumps, and never stands on a toy. A narrow pit is stepped over.
 - A toy that overhangs a stair edge rests on the highest floor beneath it.
 - A toy is drawn in front of any board, and names are in front of both.
+- The two lines of names are measured from the floor at each spot's middle, even on stairs.
 - Spots without names take no turn on the two lines of names. Where middles tie, the names decide the
   order, so that the scene's order never matters.
 - A gap runs from the toes to the next foothold, or to the floor's end if there's none. At a stair
