@@ -45,6 +45,8 @@ A scene is JSON, in whole centimeters. The figure goes from left to right. Only 
   lower foot.
 - `styles`: `stride` (or `walk`), `trudge` or `tiptoe` (or `sneak`). The figure strides until the first.
 - `start`: where the heels begin.
+- `end`: where both heels finish, which counts as getting across, whatever lies beyond. It needs clear,
+  level floor, and can't be before the start. Without it, the toes go to the floor's end.
 
 ## At a gap
 Standard error says where the figure stopped, and then has a line for each thing in the way.

@@ -43,3 +43,10 @@ test "the footfalls over toys that touch or overlap" {
     "24,1.000,left,stride,57,0 36,1.500,right,stride,113,0 51,2.125,left,stride,194,0 66,2.750,right,stride,265,0 78,3.250,left,stride,336,0 90,3.750,right,stride,406,0 102,4.250,left,stride,476,0 114,4.750,right,stride,476,0",
   )
 }
+
+test "both heels finish at the end" {
+  expect_rows(
+    `{"floor": [{"to": 400}], "forbidden": [{"name": "toy box", "from": 350, "to": 400, "height": 45}], "end": 204}`,
+    "24,1.000,left,stride,68,0 36,1.500,right,stride,136,0 48,2.000,left,stride,204,0 60,2.500,right,stride,204,0",
+  )
+}

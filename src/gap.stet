@@ -13,6 +13,15 @@ pub table Reason | message: Str {
 // that's too tall, those are the same place.
 pub data Gap { from: Int, to: Int, reason: Reason }
 
+// The heel is at the scene's end. If it has none, the toes are at the room's.
+pub spec fn is_across(scene: Scene, heel: Int) -> Bool {
+  if scene.end is some(end) {
+    heel == end
+  } else {
+    heel + scene.body.foot == scene.room.ground.size
+  }
+}
+
 // The gap begins at the toes, short of the room's end. It ends at the first foothold beyond this
 // heel, or at the room's end if there's none.
 pub spec fn Gap.spans_from(self, scene: Scene, heel: Int) -> Bool {
@@ -40,18 +49,18 @@ pub spec fn Gap.has_true_reason(self, scene: Scene, heel: Int) -> Bool {
   }
 }
 
-// `heel` is the end of a route that goes furthest. Returns none if the toes reach the room's end.
+// `heel` is the end of a route that goes furthest. Returns none if the figure got across.
 pub fn find_gap(scene: Scene, heel: Int) -> Gap? {
-  proved require is_dead_end(scene, heel)
-  claim (result is none) == (heel + scene.body.foot == scene.room.ground.size)
+  proved require is_dead_end(scene, heel) and heel <= scene.finish()
+  claim (result is none) == is_across(scene, heel)
   claim if result is some(gap) {
     gap.spans_from(scene, heel) and gap.has_true_reason(scene, heel)
   }
 
+  if heel == scene.finish() { return none }
+
   room = scene.room
   toe = heel + scene.body.foot
-  if toe == room.length() { return none }
-
   for next in toe..room.length() {
     if room.is_foothold(next, next + scene.body.foot) {
       return Gap { from: toe, to: next, reason: why_unreachable(scene, heel, next) }

@@ -38,3 +38,14 @@ test "with no foothold ahead, the gap runs to the room's end" {
   expect gap_in(level(300, `"forbidden": [{"from": 270, "to": 280}]`))
     == Gap { from: 270, to: 300, reason: :no_foothold }
 }
+
+test "a figure at its end has got across, whatever lies beyond" {
+  end = each(0, 50, 76)
+  expect gap_in(level(300, "\"forbidden\": [\{\"from\": 100, \"to\": 300}], \"end\": {end}"))
+    is none
+}
+
+test "an end that can't be reached leaves a gap, even if the figure could step past it" {
+  scene = parse(`{"floor": [{"to": 200}, {"to": 230, "height": -100}, {"to": 600}], "end": 203}`)
+  expect gap_in(scene) == Gap { from: 200, to: 200, reason: :too_deep }
+}

@@ -1,5 +1,5 @@
 // Puts a route on the clock: which foot moves, from where to where, and on which frames.
-import ./gap { Gap, find_gap }
+import ./gap { Gap, find_gap, is_across }
 import ./geometry { mix }
 import ./room { max_extent }
 import ./route { find_route, is_route, is_step }
@@ -44,8 +44,8 @@ pub type Plan {
   claim every step in @steps { step.style == style_at(@scene.styles, step.to) }
   claim if @steps.last() is some(last) { last.land_frame <= max_frame }
 
-  // There's a gap exactly when the toes fall short of the room's end.
-  claim (@gap is none) == (last_heel(@scene, @steps) + @scene.body.foot == @scene.room.ground.size)
+  // There's a gap exactly when the figure doesn't get across.
+  claim (@gap is none) == is_across(@scene, last_heel(@scene, @steps))
   claim if @gap is some(gap) {
     heel = last_heel(@scene, @steps)
     gap.spans_from(@scene, heel) and gap.has_true_reason(@scene, heel)
@@ -104,7 +104,7 @@ pub fn Plan.new(take scene: Scene, fps: FrameRate) -> Plan {
   // The animator is never told of a gap in a room that can be crossed.
   claim every other: [Int] {
     if is_route(result.scene, other) and result.gap is not none {
-      other[other.size - 1] + result.scene.body.foot < result.scene.room.ground.size
+      other[other.size - 1] < result.scene.finish()
     }
   }
 

@@ -8,6 +8,7 @@ import ./scene { Scene }
 // The rule for one step: it goes forward, within reach, onto a safe foothold, and nothing on the
 // way is further above the lower foot than the figure can lift a foot. It's stated from the
 // floor, the toys and the leg, so it shares neither the skyline nor the limits with the search.
+// It doesn't pass the end.
 pub spec fn is_step(scene: Scene, from: Int, to: Int) -> Bool {
   room = scene.room
   leg = scene.body.leg
@@ -16,6 +17,7 @@ pub spec fn is_step(scene: Scene, from: Int, to: Int) -> Bool {
     and room.is_safe(to, toe)
     and to - from + (room.ground[to] - room.ground[from]).abs() <= leg * 6 / 5
     and room.is_clear_above(min(room.ground[from], room.ground[to]) + leg / 2, from, toe)
+    and (if scene.end is some(end) { to <= end })
 }
 
 pub spec fn is_route(scene: Scene, heels: [Int]) -> Bool {
@@ -125,7 +127,7 @@ fn cheapest_arrival(scene: Scene, earlier: [Arrival?]) -> Arrival? {
 
   room = scene.room
   to = earlier.size
-  if not room.is_foothold(to, to + scene.body.foot) { return none }
+  if to > scene.finish() or not room.is_foothold(to, to + scene.body.foot) { return none }
 
   landing = Landing(scene, to)
   var best: Arrival? = none, top = room.highest(to, to + scene.body.foot)

@@ -9,9 +9,11 @@ pub type Scene {
   pub readonly body: Body,
   pub readonly start: Position,  // where both heels stand on the first frame
   pub readonly styles: List<StyleChange>,
+  pub readonly end: Position? = none,  // where both heels finish, if the animator chose
 }
   claim @room.is_safe(@start, @start + @body.foot)
   claim is_in_order(@styles)
+  claim if @end is some(end) { @start <= end and @room.is_safe(end, end + @body.foot) }
 
 pub data InvalidScene { message: Text }
 
@@ -22,16 +24,35 @@ pub fn Scene.new(take room: Room, body: Body, start: Position, styles: [StyleCha
       and result.body == body
       and result.start == start
       and is_permutation(result.styles, styles)
+      and result.end is none
   }
 
-  if not room.is_foothold(start, start + body.foot) {
-    fail InvalidScene {
-      message: "start: the feet need clear, level floor from {start} to {start + body.foot}",
-    }
-  }
-
+  check_footing(room, body, start, "start")
   Scene { room, body, start, styles: styles.sorted_by(change => change.from) }
 }
+
+fn check_footing(room: Room, body: Body, heel: Position, member: Str) {
+  if not room.is_foothold(heel, heel + body.foot) {
+    fail InvalidScene {
+      message: "{member}: the feet need clear, level floor from {heel} to {heel + body.foot}",
+    }
+  }
+}
+
+fn Scene.directed(take self, end: Position?) -> Scene {
+  if end is some(heel) {
+    if heel < @start {
+      fail InvalidScene { message: "end: is before the start at {@start}" }
+    }
+
+    check_footing(@room, @body, heel, "end")
+  }
+
+  Scene { ..self, end }
+}
+
+// Where the heels are once the figure has got across. With no end, the toes go to the floor's end.
+pub fn Scene.finish(self) -> Int { @end else (@room.length() - @body.foot) }
 
 // How far above the higher of two footholds a foot has to go, to get from one to the other.
 pub fn Scene.hurdle(self, from: Int, to: Int) -> Int {
@@ -53,6 +74,7 @@ data SceneFile {
   body: Body = Body {},
   styles: List<NamedStyle> = [],
   start: Position = 0,
+  end: Position?,
 }
 
 SceneFile is Json
@@ -71,6 +93,7 @@ fn SceneFile.to_scene(self) -> Scene {
       and is_floor(@floor, result.room.ground)
       and result.body == @body
       and result.start == @start
+      and result.end == @end
   }
 
   ground = lay_floor(@floor)
@@ -79,7 +102,7 @@ fn SceneFile.to_scene(self) -> Scene {
   }
 
   styles = read_styles(@styles, ground.size)
-  Scene(Room(ground, @forbidden), @body, @start, styles)
+  Scene(Room(ground, @forbidden), @body, @start, styles).directed(@end)
 }
 
 // The floor ends with its last section. Each section ends at its height, and one with no stairs is

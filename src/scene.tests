@@ -90,3 +90,14 @@ test "the figure can't start on a spot, or off the floor" {
 test "a misspelled member is refused, since a toy would go unnoticed" {
   expect refusal_with(`"forbiden": []`).contains("forbiden")
 }
+
+test "an end needs a foothold, and can't be before the start" {
+  expect refusal_with(each(`"end": 0`, `"end": 76`, `"start": 9, "end": 9`)) == "accepted"
+  expect refusal_with(`"start": 9, "end": 8`) == "end: is before the start at 9"
+  expect refusal_with(`"end": -1`).contains("end")
+  expect refusal_with(`"end": 77`) == "end: the feet need clear, level floor from 77 to 101"
+  expect refusal_with(`"forbidden": [{"from": 63, "to": 70}], "end": 40`)
+    == "end: the feet need clear, level floor from 40 to 64"
+  expect refusal(`{"floor": [{"to": 50}, {"to": 100, "height": 1}], "end": 40}`)
+    == "end: the feet need clear, level floor from 40 to 64"
+}
