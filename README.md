@@ -47,6 +47,15 @@ A scene is JSON, in whole centimeters. The figure goes from left to right. Only 
 - `start`: where the heels begin.
 - `end`: where both heels finish, which counts as getting across, whatever lies beyond. It needs clear,
   level floor, and can't be before the start. Without it, the toes go to the floor's end.
+- `marks`: see below.
+
+## Directing the walk
+    "marks": [{"at": 204}],
+    "end": 340
+
+A heel lands exactly `at` each mark, with whichever foot's turn it is. Marks may be listed in any order.
+Each needs clear, level floor of its own, after the start and no further than the end. If no way leads
+through them, the figure goes as far as it can without passing one, and stops at a gap.
 
 ## At a gap
 Standard error says where the figure stopped, and then has a line for each thing in the way.

@@ -3,12 +3,13 @@
 // Every centimeter is tried as a foothold, in order, and keeps the cheapest way to arrive there. So
 // the figure shortens its steps well before a toy, and never walks into a dead end.
 import ./comfort { Landing, max_cost }
+import ./marks { latest_mark }
 import ./scene { Scene }
 
 // The rule for one step: it goes forward, within reach, onto a safe foothold, and nothing on the
 // way is further above the lower foot than the figure can lift a foot. It's stated from the
 // floor, the toys and the leg, so it shares neither the skyline nor the limits with the search.
-// It doesn't pass the end.
+// It passes neither a mark nor the end.
 pub spec fn is_step(scene: Scene, from: Int, to: Int) -> Bool {
   room = scene.room
   leg = scene.body.leg
@@ -18,6 +19,7 @@ pub spec fn is_step(scene: Scene, from: Int, to: Int) -> Bool {
     and to - from + (room.ground[to] - room.ground[from]).abs() <= leg * 6 / 5
     and room.is_clear_above(min(room.ground[from], room.ground[to]) + leg / 2, from, toe)
     and (if scene.end is some(end) { to <= end })
+    and (every mark in scene.marks { not (from < mark.at < to) })
 }
 
 pub spec fn is_route(scene: Scene, heels: [Int]) -> Bool {
@@ -130,8 +132,9 @@ fn cheapest_arrival(scene: Scene, earlier: [Arrival?]) -> Arrival? {
   if to > scene.finish() or not room.is_foothold(to, to + scene.body.foot) { return none }
 
   landing = Landing(scene, to)
+  last_required = latest_mark(scene.marks, to - 1)?.at else 0
   var best: Arrival? = none, top = room.highest(to, to + scene.body.foot)
-  for from in reverse max(to - scene.body.reach(), 0)..to {
+  for from in reverse max(to - scene.body.reach(), last_required)..to {
     invariant room.is_highest(top, from, to + scene.body.foot)
 
     invariant if best is none {

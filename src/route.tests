@@ -69,6 +69,24 @@ test "a figure that starts at the end takes no step" {
   expect find_route(level(100, `"start": 76`)) == [76]
 }
 
+test "a heel lands on each mark, and the steps between them share the correction" {
+  scene = level(600, `"marks": [{"at": 256}, {"at": 120}, {"at": 257}], "end": 397`)
+  expect find_route(scene) == [0, 60, 120, 188, 256, 257, 327, 397]
+}
+
+test "the figure stops before a mark that it can't land on, and doesn't step over it" {
+  scene = parse(
+    `{"floor": [{"to": 200}, {"to": 230, "height": -100}, {"to": 600}], "marks": [{"at": 203}]}`
+  )
+  expect furthest(scene) == 176
+}
+
+test "a mark can leave the figure at a dead end" {
+  room = `"floor": [{"to": 100}, {"to": 130, "height": -30}, {"to": 300, "height": 20}]`
+  expect furthest(parse("\{{room}}")) == 276
+  expect furthest(parse("\{{room}, \"marks\": [\{\"at\": 103}]}")) == 106
+}
+
 // The cost of a route, or none if it has a step that's too long. This is for level floors.
 fn level_cost(scene: Scene, heels: [Int]) -> Int? {
   if strides(heels).any(stride => stride > scene.body.reach()) { return none }

@@ -1,6 +1,7 @@
 // Reads the animator's scene from JSON, and refuses one that makes no sense.
 import json { Json }
 import ./body { Body }
+import ./marks { Mark, is_along_the_floor }
 import ./room { Height, Length, Position, Room, Spot, max_extent }
 import ./style { Style, StyleChange, is_in_order }
 
@@ -10,10 +11,17 @@ pub type Scene {
   pub readonly start: Position,  // where both heels stand on the first frame
   pub readonly styles: List<StyleChange>,
   pub readonly end: Position? = none,  // where both heels finish, if the animator chose
+  pub readonly marks: List<Mark> = [],
 }
   claim @room.is_safe(@start, @start + @body.foot)
   claim is_in_order(@styles)
   claim if @end is some(end) { @start <= end and @room.is_safe(end, end + @body.foot) }
+  claim is_along_the_floor(@marks)
+  claim every mark in @marks {
+    @start < mark.at
+      and @room.is_safe(mark.at, mark.at + @body.foot)
+      and if @end is some(end) { mark.at <= end }
+  }
 
 pub data InvalidScene { message: Text }
 
@@ -25,6 +33,7 @@ pub fn Scene.new(take room: Room, body: Body, start: Position, styles: [StyleCha
       and result.start == start
       and is_permutation(result.styles, styles)
       and result.end is none
+      and result.marks.is_empty()
   }
 
   check_footing(room, body, start, "start")
@@ -39,7 +48,7 @@ fn check_footing(room: Room, body: Body, heel: Position, member: Str) {
   }
 }
 
-fn Scene.directed(take self, end: Position?) -> Scene {
+fn Scene.directed(take self, end: Position?, entries: [MarkEntry]) -> Scene {
   if end is some(heel) {
     if heel < @start {
       fail InvalidScene { message: "end: is before the start at {@start}" }
@@ -48,7 +57,29 @@ fn Scene.directed(take self, end: Position?) -> Scene {
     check_footing(@room, @body, heel, "end")
   }
 
-  Scene { ..self, end }
+  marks = read_marks(self, end, entries)
+  Scene { ..self, end, marks }
+}
+
+// Returns the marks in order along the floor.
+fn read_marks(scene: Scene, end: Position?, entries: [MarkEntry]) -> List<Mark> {
+  var marks = List<Mark>(), places = Set<Int>()
+  for index, entry in entries {
+    if entry.at <= scene.start {
+      fail invalid("marks", index, "must be after the start at {scene.start}")
+    }
+
+    if end is some(heel) and entry.at > heel {
+      fail invalid("marks", index, "is beyond the end at {heel}")
+    }
+
+    check_footing(scene.room, scene.body, entry.at, "marks[{index}]")
+    if places.has(entry.at) { fail invalid("marks", index, "is where another mark is") }
+    places.add(entry.at)
+    marks.push(Mark { index, at: entry.at })
+  }
+
+  marks.sorted_by(mark => mark.at)
 }
 
 // Where the heels are once the figure has got across. With no end, the toes go to the floor's end.
@@ -68,6 +99,8 @@ data Section { to: Length, height: Height = 0, steps: Length = 1 }
 
 data NamedStyle { from: Position, style: Text }
 
+data MarkEntry { at: Position }
+
 data SceneFile {
   floor: List<Section>,
   forbidden: List<Spot> = [],
@@ -75,6 +108,7 @@ data SceneFile {
   styles: List<NamedStyle> = [],
   start: Position = 0,
   end: Position?,
+  marks: List<MarkEntry> = [],
 }
 
 SceneFile is Json
@@ -102,7 +136,7 @@ fn SceneFile.to_scene(self) -> Scene {
   }
 
   styles = read_styles(@styles, ground.size)
-  Scene(Room(ground, @forbidden), @body, @start, styles).directed(@end)
+  Scene(Room(ground, @forbidden), @body, @start, styles).directed(@end, @marks)
 }
 
 // The floor ends with its last section. Each section ends at its height, and one with no stairs is

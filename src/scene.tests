@@ -101,3 +101,22 @@ test "an end needs a foothold, and can't be before the start" {
   expect refusal(`{"floor": [{"to": 50}, {"to": 100, "height": 1}], "end": 40}`)
     == "end: the feet need clear, level floor from 40 to 64"
 }
+
+test "marks may come in any order" {
+  scene = parse(`{"floor": [{"to": 100}], "marks": [{"at": 76}, {"at": 1}, {"at": 30}]}`)
+  expect scene.marks.map(mark => (mark.at, mark.index)) == [(1, 1), (30, 2), (76, 0)]
+}
+
+test "a mark needs a foothold of its own, after the start and no further than the end" {
+  expect refusal_with(`"start": 9, "end": 11, "marks": [{"at": 11}, {"at": 10}]`) == "accepted"
+  expect refusal_with("\"start\": 9, \"marks\": [\{\"at\": 20}, \{\"at\": {each(8, 9)}}]")
+    == "marks[1]: must be after the start at 9"
+  expect refusal_with(`"end": 11, "marks": [{"at": 12}]`) == "marks[0]: is beyond the end at 11"
+  expect refusal_with(`"marks": [{"at": 40}, {"at": 20}, {"at": 40}]`)
+    == "marks[2]: is where another mark is"
+  expect refusal_with(`"marks": [{"at": 77}]`)
+    == "marks[0]: the feet need clear, level floor from 77 to 101"
+  expect refusal(
+    `{"floor": [{"to": 600}], "forbidden": [{"name": "creaky board", "from": 300, "to": 340}], "marks": [{"at": 276}, {"at": 100}, {"at": 339}]}`
+  ) == "marks[2]: the feet need clear, level floor from 339 to 363"
+}
