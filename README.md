@@ -50,12 +50,15 @@ A scene is JSON, in whole centimeters. The figure goes from left to right. Only 
 - `marks`: see below.
 
 ## Directing the walk
-    "marks": [{"at": 204}],
+    "marks": [{"at": 204, "hold": 30}],
     "end": 340
 
 A heel lands exactly `at` each mark, with whichever foot's turn it is. Marks may be listed in any order.
 Each needs clear, level floor of its own, after the start and no further than the end. If no way leads
 through them, the figure goes as far as it can without passing one, and stops at a gap.
+
+- `hold`: after the mark's footfall, the figure freezes in that frame's pose for this many more frames.
+  A mark at the last foothold belongs to the first foot to land there. Holds can add up to 100,000.
 
 ## At a gap
 Standard error says where the figure stopped, and then has a line for each thing in the way.

@@ -4,9 +4,10 @@ import ./plan { Plan }
 pub fn footfalls_csv(plan: Plan) -> Text {
   var csv = "frame,seconds,foot,style,x,height\n"
   for step in plan.steps {
-    seconds = (F64(step.land_frame) / F64(plan.fps)).to_fixed(3)
+    frame = step.listed_frame()
+    seconds = (F64(frame) / F64(plan.fps)).to_fixed(3)
     height = plan.scene.room.ground[step.to]
-    csv.add("{step.land_frame},{seconds},{step.foot.name},{step.style.name},{step.to},{height}\n")
+    csv.add("{frame},{seconds},{step.foot.name},{step.style.name},{step.to},{height}\n")
   }
 
   csv

@@ -50,3 +50,10 @@ test "both heels finish at the end" {
     "24,1.000,left,stride,68,0 36,1.500,right,stride,136,0 48,2.000,left,stride,204,0 60,2.500,right,stride,204,0",
   )
 }
+
+test "a hold delays the later footfalls, and one at the end comes before the closing step" {
+  expect_rows(
+    `{"floor": [{"to": 600}], "marks": [{"at": 120, "hold": 30}, {"at": 256, "hold": 7}], "end": 256}`,
+    "24,1.000,left,stride,60,0 36,1.500,right,stride,120,0 78,3.250,left,stride,188,0 90,3.750,right,stride,256,0 109,4.542,left,stride,256,0",
+  )
+}

@@ -7,9 +7,7 @@ fn frames_of(svg: Str, id: Str) -> List<Text> {
   values.cut('"').0.split(';').map(value => "{value}")
 }
 
-fn drawn(plan: Plan) -> Text {
-  draw_jester(plan, Film { frame_count: plan.frame_count(), fps: plan.fps }).xml()
-}
+fn drawn(plan: Plan) -> Text { draw_jester(plan, Film.of(plan)).xml() }
 
 test "every moving part has a value for each frame" {
   plan = Plan(level(160), 24)

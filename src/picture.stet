@@ -8,7 +8,7 @@ import ./scenery { draw_scenery }
 import ./svg { Film, number }
 
 pub fn draw(plan: Plan) -> Text {
-  film = Film { frame_count: plan.frame_count(), fps: plan.fps }
+  film = Film.of(plan)
   camera = Camera.following(plan)
   margin = camera.width.ceil().to_int() else panic("the view is a few statures wide")
   world = Html.join([draw_scenery(plan, margin), draw_jester(plan, film)])

@@ -1,6 +1,10 @@
 // Puts a route on the clock: which foot moves, from where to where, and on which frames.
+//
+// This clock stops during a hold, so the figure is animated as if there were none. The film, which
+// is what the list and the picture count by, then repeats each frame that's held.
 import ./gap { Gap, find_gap, is_across }
 import ./geometry { mix }
+import ./marks { Mark, mark_at, max_frames }
 import ./room { max_extent }
 import ./route { find_route, is_route, is_step }
 import ./scene { Scene }
@@ -19,7 +23,15 @@ pub data Step {
   to: Int,
   lift_frame: Int,
   land_frame: Int,
+  mark: Mark? = none,  // the one that it lands on
+  held: Int = 0,       // the total of the holds before this step
 }
+
+// The frame of the film on which the foot lands.
+pub fn Step.listed_frame(self) -> Int { @land_frame + @held }
+
+// How many more frames the figure freezes for once it has landed.
+pub fn Step.hold(self) -> Int { @mark?.hold else 0 }
 
 // The time, in frames, when this share of the swing has passed.
 pub fn Step.frame_at(self, share: F64) -> F64 { mix(F64(@lift_frame), F64(@land_frame), share) }
@@ -123,7 +135,7 @@ fn schedule(scene: Scene, heels: [Int], fps: FrameRate) -> List<Step> {
   claim if result.last() is some(last) { last.land_frame <= max_frame }
   claim last_heel(scene, result) == heels[heels.size - 1]
 
-  var steps = List<Step>(), frame = to_frames(opening_ms, fps)
+  var steps = List<Step>(), frame = to_frames(opening_ms, fps), held = 0
   if heels.size == 1 { return steps }
 
   for i in 0..heels.size {
@@ -143,6 +155,9 @@ fn schedule(scene: Scene, heels: [Int], fps: FrameRate) -> List<Step> {
     style = style_at(scene.styles, to)
     lift_frame = frame + max(to_frames(style.pause_ms, fps), 1)
     frame = lift_frame + max(to_frames(swing_ms(scene, style, from, to), fps), min_swing_frames)
+
+    // A mark at the last foothold belongs to the first foot to land there.
+    mark = if to == heels[i] { none } else { mark_at(scene.marks, to) }
     steps.push(Step {
       foot: foot_for(i),
       style,
@@ -151,7 +166,11 @@ fn schedule(scene: Scene, heels: [Int], fps: FrameRate) -> List<Step> {
       to,
       lift_frame,
       land_frame: frame,
+      mark,
+      held,
     })
+
+    held += steps[i].hold()
   }
 
   steps
@@ -180,6 +199,16 @@ pub fn Plan.frame_count(self) -> Int {
   claim never panics
 
   @stop_frame() + to_frames(ending_ms, @fps)
+}
+
+// The number of frames in the film, holds and all.
+pub fn Plan.film_length(self) -> Int { @frame_count() + (@steps.last()?.held else 0) }
+
+// The frame of the plan that this frame of the film shows.
+pub fn Plan.shown_at(self, film_frame: Int) -> Int {
+  landed = @steps.partition_point(step => step.listed_frame() <= film_frame)
+  latest = @steps[..landed].last() else return film_frame
+  max(film_frame - latest.held - latest.hold(), latest.land_frame)
 }
 
 spec fn Step.has_landed(self, foot: Foot, frame: Int) -> Bool {

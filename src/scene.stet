@@ -1,7 +1,7 @@
 // Reads the animator's scene from JSON, and refuses one that makes no sense.
 import json { Json }
 import ./body { Body }
-import ./marks { Mark, is_along_the_floor }
+import ./marks { Frames, Mark, is_along_the_floor, max_frames }
 import ./room { Height, Length, Position, Room, Spot, max_extent }
 import ./style { Style, StyleChange, is_in_order }
 
@@ -63,7 +63,7 @@ fn Scene.directed(take self, end: Position?, entries: [MarkEntry]) -> Scene {
 
 // Returns the marks in order along the floor.
 fn read_marks(scene: Scene, end: Position?, entries: [MarkEntry]) -> List<Mark> {
-  var marks = List<Mark>(), places = Set<Int>()
+  var marks = List<Mark>(), places = Set<Int>(), held = 0
   for index, entry in entries {
     if entry.at <= scene.start {
       fail invalid("marks", index, "must be after the start at {scene.start}")
@@ -76,7 +76,12 @@ fn read_marks(scene: Scene, end: Position?, entries: [MarkEntry]) -> List<Mark> 
     check_footing(scene.room, scene.body, entry.at, "marks[{index}]")
     if places.has(entry.at) { fail invalid("marks", index, "is where another mark is") }
     places.add(entry.at)
-    marks.push(Mark { index, at: entry.at })
+    held += entry.hold
+    if held > max_frames {
+      fail invalid("marks", index, "makes the holds add up to more than {max_frames}")
+    }
+
+    marks.push(Mark { index, at: entry.at, hold: entry.hold })
   }
 
   marks.sorted_by(mark => mark.at)
@@ -99,7 +104,7 @@ data Section { to: Length, height: Height = 0, steps: Length = 1 }
 
 data NamedStyle { from: Position, style: Text }
 
-data MarkEntry { at: Position }
+data MarkEntry { at: Position, hold: Frames = 0 }
 
 data SceneFile {
   floor: List<Section>,

@@ -120,3 +120,11 @@ test "a mark needs a foothold of its own, after the start and no further than th
     `{"floor": [{"to": 600}], "forbidden": [{"name": "creaky board", "from": 300, "to": 340}], "marks": [{"at": 276}, {"at": 100}, {"at": 339}]}`
   ) == "marks[2]: the feet need clear, level floor from 339 to 363"
 }
+
+test "holds are from 0 to 100,000 frames, each and all together" {
+  expect refusal_with(`"marks": [{"at": 1, "hold": 100000}, {"at": 2, "hold": 0}]`) == "accepted"
+  expect refusal_with("\"marks\": [\{\"at\": 1, \"hold\": {each(-1, 100001)}}]")
+    == `"marks[0].hold": must be 0 to 100000`
+  expect refusal_with(`"marks": [{"at": 3, "hold": 100000}, {"at": 2, "hold": 1}, {"at": 1}]`)
+    == "marks[1]: makes the holds add up to more than 100000"
+}

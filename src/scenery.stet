@@ -140,7 +140,7 @@ fn footprint(scene: Scene, step: Step) -> Html {
   at = trim_at(scene, F64(step.to) + foot / 2.0, scene.room.ground[step.to])
   y = if step.to == step.support { 16 } else { 2 }
   """
-    <g class="footprint" transform="{at}" fill="{color}"><rect x="{number(-length / 2.0)}" y="{y}" width="{number(length)}" height="2.5" rx="1.2"/><text y="{y + 11}" font-size="7.5">{letter} {step.land_frame}</text></g>
+    <g class="footprint" transform="{at}" fill="{color}"><rect x="{number(-length / 2.0)}" y="{y}" width="{number(length)}" height="2.5" rx="1.2"/><text y="{y + 11}" font-size="7.5">{letter} {step.listed_frame()}</text></g>
 
     """
 }

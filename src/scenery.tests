@@ -22,6 +22,11 @@ test "each footprint has its foot and its frame" {
   expect [">L 24<", ">R 36<", ">L 48<"].all(label => svg.contains(label))
 }
 
+test "a footprint's frame counts the holds before it" {
+  svg = drawn(level(160, `"marks": [{"at": 68, "hold": 5}]`))
+  expect [">L 24<", ">R 41<", ">L 53<"].all(label => svg.contains(label))
+}
+
 test "a gap is marked, and only if there is one" {
   svg = drawn(level(300, `"forbidden": [{"from": 100, "to": 180}]`))
   expect svg.contains(`id="gap" transform="translate(100 0) scale(1.0000)"`)

@@ -1,7 +1,7 @@
 // Numbers and animations in SVG. A unit is a centimeter, and y points down, so heights are negated.
 import markup
 import ./geometry { Point }
-import ./plan { FrameRate }
+import ./plan { FrameRate, Plan }
 
 const usual_places = 2  // a tenth of a millimeter
 
@@ -25,9 +25,13 @@ pub table Channel | opening: Str {
   points          | `animate attributeName="points"`
 }
 
-// The length and the speed of the animation, which all of its parts share, and the decimal places
-// that its values are written to.
-pub data Film { frame_count: Size, fps: FrameRate, places: Int = usual_places }
+// The frames and the speed of the animation, which all of its parts share, and the decimal places
+// that its values are written to. `frames` are the plan's, and one that's held is repeated.
+pub data Film { frames: List<Int>, fps: FrameRate, places: Int = usual_places }
+
+pub fn Film.of(plan: Plan) -> Film {
+  Film { frames: List.filled_by(plan.film_length(), frame => plan.shown_at(frame)), fps: plan.fps }
+}
 
 fn Film.numbers(self, values: [F64]) -> Text {
   values.map(value => number(value, @places)).join(" ")
@@ -40,8 +44,8 @@ const lead_seconds = 0.004
 // Shows each frame's values in turn, and loops. Nothing is blended between frames, since a blend
 // could cut the corner of a toy.
 fn Film.animation(self, channel: Channel, values: fn(Int) -> List<F64>) -> Html {
-  frames = List.filled_by(@frame_count, frame => @numbers(values(frame))).join(";")
-  seconds = (F64(@frame_count) / F64(@fps)).to_fixed(6)
+  frames = @frames.map(frame => @numbers(values(frame))).join(";")
+  seconds = (F64(@frames.size) / F64(@fps)).to_fixed(6)
 
   // Html can't tell that `values` is harmless. All that goes in here is numbers and constants.
   markup.any_html(
@@ -84,7 +88,7 @@ pub fn Film.line(
 }
 
 test "an animation has one value for each frame" {
-  expect Film { frame_count: 3, fps: 24 }.moved(frame => Point.at(frame, 5), "").text() == """
+  expect Film { frames: [0, 1, 2], fps: 24 }.moved(frame => Point.at(frame, 5), "").text() == """
     <g transform="translate(0 -5)"><animateTransform attributeName="transform" type="translate" calcMode="discrete" begin="-0.004s" dur="0.125000s" repeatCount="indefinite" values="0 -5;1 -5;2 -5"/>
     </g>
     """
