@@ -50,7 +50,7 @@ A scene is JSON, in whole centimeters. The figure goes from left to right. Only 
 - `marks`: see below.
 
 ## Directing the walk
-    "marks": [{"at": 204, "hold": 30}],
+    "marks": [{"at": 204, "frame": 96, "hold": 30}],
     "end": 340
 
 A heel lands exactly `at` each mark, with whichever foot's turn it is. Marks may be listed in any order.
@@ -59,6 +59,14 @@ through them, the figure goes as far as it can without passing one, and stops at
 
 - `hold`: after the mark's footfall, the figure freezes in that frame's pose for this many more frames.
   A mark at the last foothold belongs to the first foot to land there. Holds can add up to 100,000.
+- `frame`: the mark's footfall is on exactly this frame, up to 100,000. The steps since the last mark
+  with a `frame`, or since the opening half second, share the time that the holds leave, in proportion
+  to their usual lengths. Each footfall's exact time is rounded down. Later steps are as usual.
+
+Both count frames at the run's rate, and neither moves a foothold. No step's share can be under five
+frames, so the first mark along the floor that's too early is refused, unless it's beyond a gap:
+
+    footsteps: scene.json: marks[0]: frame 53 is too early, and the earliest is 54
 
 ## At a gap
 Standard error says where the figure stopped, and then has a line for each thing in the way.

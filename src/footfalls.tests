@@ -1,8 +1,9 @@
+import ./plan { FrameRate }
 import ./scene { parse }
 
 // Checks the list's rows, which are given with a space between them.
-fn expect_rows(source: Str, rows: Str) {
-  expect footfalls_csv(Plan(parse(source), 24))
+fn expect_rows(source: Str, rows: Str, fps: FrameRate = 24) {
+  expect footfalls_csv(Plan(parse(source), fps))
     == "frame,seconds,foot,style,x,height\n{rows.replace(" ", "\n")}\n"
 }
 
@@ -55,5 +56,31 @@ test "a hold delays the later footfalls, and one at the end comes before the clo
   expect_rows(
     `{"floor": [{"to": 600}], "marks": [{"at": 120, "hold": 30}, {"at": 256, "hold": 7}], "end": 256}`,
     "24,1.000,left,stride,60,0 36,1.500,right,stride,120,0 78,3.250,left,stride,188,0 90,3.750,right,stride,256,0 109,4.542,left,stride,256,0",
+  )
+}
+
+test "a mark's footfall is on its frame, at the run's rate" {
+  expect_rows(
+    `{"floor": [{"to": 600}], "marks": [{"at": 204, "frame": 62, "hold": 5}], "end": 340}`,
+    "29,1.160,left,stride,68,0 45,1.800,right,stride,136,0 62,2.480,left,stride,204,0 80,3.200,right,stride,272,0 93,3.720,left,stride,340,0 106,4.240,right,stride,340,0",
+    fps: 25,
+  )
+}
+
+test "steps share the time that the holds leave, in proportion to their usual lengths" {
+  expect_rows(
+    `{"floor": [{"to": 600}], "styles": [{"from": 150, "style": "sneak"}], "marks": [{"at": 234, "frame": 120}, {"at": 68, "frame": 20}, {"at": 136, "hold": 10}], "end": 234}`,
+    "20,0.833,left,stride,68,0 39,1.625,right,stride,136,0 84,3.500,left,tiptoe,185,0 120,5.000,right,tiptoe,234,0 142,5.917,left,tiptoe,234,0",
+  )
+  expect_rows(
+    `{"floor": [{"to": 600}], "forbidden": [{"name": "drum", "from": 100, "to": 120, "height": 20}], "marks": [{"at": 68}, {"at": 136}, {"at": 204, "frame": 30}], "end": 204}`,
+    "17,0.708,left,stride,68,0 23,0.958,right,stride,136,0 30,1.250,left,stride,204,0 42,1.750,right,stride,204,0",
+  )
+}
+
+test "a mark beyond a gap has no say in the timing" {
+  expect_rows(
+    `{"floor": [{"to": 200}, {"to": 230, "height": -100}, {"to": 600}], "start": 40, "marks": [{"at": 108, "frame": 30}, {"at": 203, "frame": 31}]}`,
+    "30,1.250,left,stride,108,0 42,1.750,right,stride,176,0 54,2.250,left,stride,176,0",
   )
 }

@@ -105,6 +105,23 @@ test "bad input is refused" with scenarios {
   })
 }
 
+test "nothing is written if a frame is too early" with scenarios {
+  source = `{"floor": [{"to": 600}], "styles": [{"from": 150, "style": "sneak"}], "marks": [{"at": 234, "frame": 53}, {"at": 68, "frame": 20}, {"at": 136, "hold": 10}], "end": 234}`
+  scenarios.run(main, autostart: false, files: [("scene", source.bytes)], () => {
+    expect run_command("scene -o svg --footfalls list")
+      == failure(2, "scene: marks[0]: frame 53 is too early, and the earliest is 54")
+    expect read_file("svg") is none and read_file("list") is none
+  })
+}
+
+test "a mark that can't be reached is a gap, and is never too early" with scenarios {
+  expect_gap(
+    `{"floor": [{"to": 200}, {"to": 230, "height": -100}, {"to": 600}], "start": 40, "marks": [{"at": 108, "frame": 30}, {"at": 203, "frame": 31}]}`,
+    "200 to 200: too far down to step",
+    [],
+  )
+}
+
 test "the picture is saved, even at a gap" with scenarios {
   with_tool(() => {
     _ = run_command("blocked -o svg")

@@ -6,7 +6,7 @@ pub const max_frames = 100_000  // the limit on a frame, a hold and all the hold
 pub type Frames = Int where 0 <= it <= max_frames
 
 // `index` is its place in the scene file's list, by which a message names it.
-pub data Mark { index: Int, at: Position, hold: Frames }
+pub data Mark { index: Int, at: Position, frame: Frames?, hold: Frames }
 
 pub spec fn is_along_the_floor(marks: [Mark]) -> Bool {
   every later in 0..marks.size {

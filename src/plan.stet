@@ -9,6 +9,7 @@ import ./room { max_extent }
 import ./route { find_route, is_route, is_step }
 import ./scene { Scene }
 import ./style { Style, style_at }
+import ./timing { retime }
 
 pub type FrameRate = Int where 1 <= it <= 120
 pub type Foot = left | right
@@ -23,6 +24,7 @@ pub data Step {
   to: Int,
   lift_frame: Int,
   land_frame: Int,
+  usual_frames: Int,   // its length, with the pause before it, if it isn't hurried or slowed
   mark: Mark? = none,  // the one that it lands on
   held: Int = 0,       // the total of the holds before this step
 }
@@ -40,7 +42,7 @@ pub type Placement = planted(heel: Int) | swinging(Step)
 
 const opening_ms = 500
 const ending_ms = 1800
-const min_swing_frames = 4  // With fewer, a foot would seem to jump.
+pub const min_swing_frames = 4  // With fewer, a foot would seem to jump.
 
 // No swing comes near this. It's there to show that a frame's number can't overflow.
 const max_swing_ms = 100_000_000
@@ -102,31 +104,36 @@ spec fn closes_once(steps: [Step]) -> Bool {
 }
 
 pub fn Plan.new(take scene: Scene, fps: FrameRate) -> Plan {
-  claim identical(result.scene, old scene) and result.fps == fps
+  claim if succeeds { identical(result.scene, old scene) and result.fps == fps }
+  claim if fails {
+    any mark in (old scene).marks { mark.frame is not none }
+  }
+
   claim never panics
   claim terminates
 
   // The figure goes as far as any route can.
   claim every other: [Int] {
-    if is_route(result.scene, other) {
+    if succeeds and is_route(result.scene, other) {
       other[other.size - 1] <= last_heel(result.scene, result.steps)
     }
   }
 
   // The animator is never told of a gap in a room that can be crossed.
   claim every other: [Int] {
-    if is_route(result.scene, other) and result.gap is not none {
+    if succeeds and is_route(result.scene, other) and result.gap is not none {
       other[other.size - 1] < result.scene.finish()
     }
   }
 
   heels = find_route(scene)
-  steps = schedule(scene, heels, fps)
+  steps = retime(schedule(scene, heels, fps), to_frames(opening_ms, fps))
   gap = find_gap(scene, heels[heels.size - 1])
   Plan { scene, fps, steps, gap }
 }
 
 // There's a step onto each foothold after the start, and a last one that brings the feet together.
+// Each takes its usual length.
 fn schedule(scene: Scene, heels: [Int], fps: FrameRate) -> List<Step> {
   proved require is_route(scene, heels)
   proved require every heel in heels { scene.room.is_safe(heel, heel + scene.body.foot) }
@@ -153,8 +160,9 @@ fn schedule(scene: Scene, heels: [Int], fps: FrameRate) -> List<Step> {
     from = heels[max(i - 1, 0)]
     to = heels[min(i + 1, heels.size - 1)]
     style = style_at(scene.styles, to)
-    lift_frame = frame + max(to_frames(style.pause_ms, fps), 1)
-    frame = lift_frame + max(to_frames(swing_ms(scene, style, from, to), fps), min_swing_frames)
+    pause = max(to_frames(style.pause_ms, fps), 1)
+    swing = max(to_frames(swing_ms(scene, style, from, to), fps), min_swing_frames)
+    frame += pause + swing
 
     // A mark at the last foothold belongs to the first foot to land there.
     mark = if to == heels[i] { none } else { mark_at(scene.marks, to) }
@@ -164,8 +172,9 @@ fn schedule(scene: Scene, heels: [Int], fps: FrameRate) -> List<Step> {
       from,
       support: heels[i],
       to,
-      lift_frame,
+      lift_frame: frame - swing,
       land_frame: frame,
+      usual_frames: pause + swing,
       mark,
       held,
     })

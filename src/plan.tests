@@ -11,6 +11,7 @@ test "a walk of two strides ends with the feet together" {
       to: 68,
       lift_frame: 14,
       land_frame: 24,
+      usual_frames: 12,
     },
     Step {
       foot: :right,
@@ -20,6 +21,7 @@ test "a walk of two strides ends with the feet together" {
       to: 136,
       lift_frame: 26,
       land_frame: 36,
+      usual_frames: 12,
     },
     Step {
       foot: :left,
@@ -29,6 +31,7 @@ test "a walk of two strides ends with the feet together" {
       to: 136,
       lift_frame: 38,
       land_frame: 48,
+      usual_frames: 12,
     },
   ]
   expect plan.frame_count() == 91 and plan.gap is none

@@ -81,7 +81,7 @@ fn read_marks(scene: Scene, end: Position?, entries: [MarkEntry]) -> List<Mark> 
       fail invalid("marks", index, "makes the holds add up to more than {max_frames}")
     }
 
-    marks.push(Mark { index, at: entry.at, hold: entry.hold })
+    marks.push(Mark { index, at: entry.at, frame: entry.frame, hold: entry.hold })
   }
 
   marks.sorted_by(mark => mark.at)
@@ -104,7 +104,7 @@ data Section { to: Length, height: Height = 0, steps: Length = 1 }
 
 data NamedStyle { from: Position, style: Text }
 
-data MarkEntry { at: Position, hold: Frames = 0 }
+data MarkEntry { at: Position, frame: Frames?, hold: Frames = 0 }
 
 data SceneFile {
   floor: List<Section>,
@@ -200,7 +200,7 @@ fn read_styles(entries: [NamedStyle], floor_length: Int) -> List<StyleChange> {
   changes
 }
 
-fn invalid(list: Str, index: Int, problem: Str) -> InvalidScene {
+pub fn invalid(list: Str, index: Int, problem: Str) -> InvalidScene {
   InvalidScene { message: "{list}[{index}]: {problem}" }
 }
 

@@ -128,3 +128,9 @@ test "holds are from 0 to 100,000 frames, each and all together" {
   expect refusal_with(`"marks": [{"at": 3, "hold": 100000}, {"at": 2, "hold": 1}, {"at": 1}]`)
     == "marks[1]: makes the holds add up to more than 100000"
 }
+
+test "a frame is from 0 to 100,000" {
+  expect refusal_with(`"marks": [{"at": 1, "frame": 0}, {"at": 2, "frame": 100000}]`) == "accepted"
+  expect refusal_with("\"marks\": [\{\"at\": 1, \"frame\": {each(-1, 100001)}}]")
+    == `"marks[0].frame": must be 0 to 100000`
+}
