@@ -1,6 +1,6 @@
 import ./plan { FrameRate }
 import ./pose { animate }
-import ./samples { Build, Pieces, generated, level }
+import ./samples { Build, Cues, Pieces, level, planned }
 import ./scene { parse }
 import ./style { Style }
 
@@ -75,6 +75,11 @@ test "a figure of any shape stays in view where the camera stops, at each end of
   expect keeps_the_figure_in_view(Plan(scene, 6))
 }
 
-test "the figure stays in view in any room" (pieces: Pieces, build: Build?, fps: FrameRate) {
-  expect keeps_the_figure_in_view(Plan(generated(pieces, build), fps))
+test "the figure stays in view in any room" (
+  pieces: Pieces,
+  build: Build?,
+  cues: Cues,
+  fps: FrameRate,
+) {
+  expect keeps_the_figure_in_view(planned(pieces, build, cues, fps))
 }

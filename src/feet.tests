@@ -1,5 +1,5 @@
 import ./plan { FrameRate }
-import ./samples { Build, Pieces, all_in, generated, is_solid, level }
+import ./samples { Build, Cues, Pieces, all_in, is_solid, level, planned }
 import ./scene { parse }
 
 fn Shoe.heel(self, body: Body) -> Point {
@@ -35,8 +35,8 @@ test "a trudge scuffs along, and a tiptoe steps high" {
   expect highest[0] < 4.0 < highest[1] < 20.0 < highest[2]
 }
 
-test "a sole is never inside anything" (pieces: Pieces, build: Build?, fps: FrameRate) {
-  plan = Plan(generated(pieces, build), fps)
+test "a sole is never inside anything" (pieces: Pieces, build: Build?, cues: Cues, fps: FrameRate) {
+  plan = planned(pieces, build, cues, fps)
   body = plan.scene.body
   for foot in Foot.all {
     for shoe in animate_shoe(plan, foot) {
@@ -64,9 +64,10 @@ test "a heel that lands against a toy doesn't tip the ankle back into it" {
 test "a foot comes down on its listed frame, and then doesn't slide" (
   pieces: Pieces,
   build: Build?,
+  cues: Cues,
   fps: FrameRate,
 ) {
-  plan = Plan(generated(pieces, build), fps)
+  plan = planned(pieces, build, cues, fps)
   body = plan.scene.body
   for foot in Foot.all {
     shoes = animate_shoe(plan, foot)

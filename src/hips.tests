@@ -1,6 +1,6 @@
 import ./feet { animate_shoe }
 import ./plan { FrameRate }
-import ./samples { Build, Pieces, all_in, generated }
+import ./samples { Build, Cues, Pieces, all_in, level, planned }
 import ./scene { parse }
 
 fn hips_of(plan: Plan) -> List<Point> {
@@ -29,8 +29,8 @@ test "the hips never go backward over a clear floor" {
   for frame in 1..hips.size { expect hips[frame].x >= hips[frame - 1].x - 0.000001 }
 }
 
-test "the legs reach both ankles" (pieces: Pieces, build: Build?, fps: FrameRate) {
-  expect legs_always_reach(Plan(generated(pieces, build), fps))
+test "the legs reach both ankles" (pieces: Pieces, build: Build?, cues: Cues, fps: FrameRate) {
+  expect legs_always_reach(planned(pieces, build, cues, fps))
 }
 
 test "the legs reach on steps that are as long and as steep as can be" {
@@ -52,5 +52,12 @@ test "the legs reach on steps that are as long and as steep as can be" {
     """)
   plan = Plan(scene, each(1, 24, 120))
   expect plan.steps.map(step => step.to) == [96, edge, edge + 96, edge + 96]
+  expect legs_always_reach(plan)
+}
+
+test "a slow step's foot takes the weight before the next lands, however soon that is" {
+  marks = `"marks": [{"at": 68, "frame": 500}, {"at": 136, "frame": 505}]`
+  plan = Plan(level(500, marks), 24)
+  expect impact(plan)[501..505].any(weight => weight > 0.5) and impact(plan)[504] < 0.5
   expect legs_always_reach(plan)
 }

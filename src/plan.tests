@@ -1,4 +1,4 @@
-import ./samples { Build, Pieces, generated, level }
+import ./samples { Build, Cues, Pieces, level, planned }
 
 test "a walk of two strides ends with the feet together" {
   plan = Plan(level(160), 24)
@@ -61,9 +61,10 @@ test "a step over a toy takes longer" {
 test "a foot is always down, and only moves through the air" (
   pieces: Pieces,
   build: Build?,
+  cues: Cues,
   fps: FrameRate,
 ) {
-  plan = Plan(generated(pieces, build), fps)
+  plan = planned(pieces, build, cues, fps)
   for frame in 1..plan.frame_count() {
     expect Foot.all.any(foot => plan.placement(foot, frame) is :planted(_))
     for foot in Foot.all {

@@ -1,13 +1,13 @@
 import ./plan { FrameRate }
-import ./samples { Build, Pieces, all_in, generated, is_solid, level }
+import ./samples { Build, Cues, Pieces, all_in, is_solid, level, planned }
 import ./scene { parse }
 
 fn spans(from: Point, to: Point, limb: Int) -> Bool {
   (from.distance(to) - F64(limb) / 2.0).abs() < 0.001
 }
 
-test "no limb stretches or shrinks" (pieces: Pieces, build: Build?, fps: FrameRate) {
-  plan = Plan(generated(pieces, build), fps)
+test "no limb stretches or shrinks" (pieces: Pieces, build: Build?, cues: Cues, fps: FrameRate) {
+  plan = planned(pieces, build, cues, fps)
   body = plan.scene.body
   for pose in animate(plan) {
     for leg in [pose.left_leg, pose.right_leg] {
@@ -20,8 +20,12 @@ test "no limb stretches or shrinks" (pieces: Pieces, build: Build?, fps: FrameRa
   }
 }
 
-test "whichever foot is ahead, the other side's arm is ahead" (pieces: Pieces, build: Build?) {
-  for pose in animate(Plan(generated(pieces, build), 24)) {
+test "whichever foot is ahead, the other side's arm is ahead" (
+  pieces: Pieces,
+  build: Build?,
+  cues: Cues,
+) {
+  for pose in animate(planned(pieces, build, cues, 24)) {
     left_foot_lead = pose.left_leg.shoe.ball.x - pose.right_leg.shoe.ball.x
     if left_foot_lead.abs() < 0.001 { continue }
     expect (pose.right_arm.elbow.x - pose.left_arm.elbow.x) * left_foot_lead > 0.0

@@ -35,9 +35,12 @@ pub fn by_step(plan: Plan, opening: F64, value: fn(Step) -> F64) -> List<F64> {
 // and at rest.
 pub fn impact(plan: Plan) -> List<F64> {
   var track = Track(0.0)
-  for step in plan.steps {
+  for i, step in plan.steps {
     track.add(step.frame_at(0.6), 0.0)
-    track.add(step.frame_at(1.15), 1.0)
+
+    // After a slowed step, the next may be so quick that the weight has to be taken sooner.
+    peak = step.frame_at(1.15)
+    track.add(min(peak, plan.steps.get(i + 1)?.frame_at(0.3) else peak), 1.0)
   }
 
   if plan.steps.last() is some(last) { track.add(last.frame_at(2.0), 0.0) }

@@ -1,7 +1,9 @@
 // Scenes for the tests of several modules.
 import json { Json }
 import ./body { Body }
+import ./plan { FrameRate, Plan }
 import ./room { Room, Spot }
+import ./route { find_route }
 import ./scene { Scene, parse }
 import ./style { Style }
 
@@ -41,6 +43,7 @@ pub data Build { body: Body, scales_room: Bool }
 data SectionDraft { to: Int, height: Int, steps: Int }
 data SpotDraft { from: Int, to: Int, height: Int }
 data StyleDraft { from: Int, style: Text }
+data MarkDraft { at: Int, frame: Int? }
 
 data Draft {
   floor: List<SectionDraft>,
@@ -48,6 +51,7 @@ data Draft {
   body: Body,
   styles: List<StyleDraft> = [],
   start: Int = 0,
+  marks: List<MarkDraft> = [],
 }
 
 Draft is Json
@@ -96,8 +100,7 @@ fn Draft.add(edit self, piece: Piece, leg: Int) {
   }
 }
 
-// Writes a scene file, and reads it as the command would.
-pub fn generated(pieces: [Piece], build: Build?) -> Scene {
+fn Draft.of(pieces: [Piece], build: Build?) -> Draft {
   body = build?.body else Body {}
   leg = if build?.scales_room == true { body.leg } else { 80 }
   var draft = Draft { floor: [SectionDraft { to: body.foot, height: 0, steps: 1 }], body }
@@ -105,7 +108,40 @@ pub fn generated(pieces: [Piece], build: Build?) -> Scene {
 
   draft.extend(body.foot)
   draft.trim_spots()
-  parse(json.encode(draft))
+  draft
+}
+
+// Writes a scene file, and reads it as the command would.
+fn Draft.scene(self) -> Scene { parse(json.encode(self)) }
+
+pub fn generated(pieces: [Piece], build: Build?) -> Scene { Draft.of(pieces, build).scene() }
+
+type StepCount = Int where 1 <= it <= 8
+type Slack = Int where 0 <= it <= 400
+
+// A mark that's this many steps after the one before, and this much later than it could be.
+pub data Cue { steps: StepCount, slack: Slack }
+pub type Cues = List<Cue> where it.size <= 3
+
+// The plan for a generated room, in which the cues hurry or slow the figure.
+pub fn planned(pieces: [Piece], build: Build?, cues: [Cue], fps: FrameRate) -> Plan {
+  var draft = Draft.of(pieces, build), passed = 0
+  heels = find_route(draft.scene())
+  for i, cue in cues {
+    passed += cue.steps
+    draft.marks.push(MarkDraft { at: heels.get(passed) else break, frame: 0 })
+    draft.marks[i].frame = earliest_frame(draft.scene(), fps) + cue.slack
+  }
+
+  Plan(draft.scene(), fps)
+}
+
+fn earliest_frame(scene: Scene, fps: FrameRate) -> Int {
+  _ = Plan(scene, fps) catch e {
+    return e.message.words().list().last()?.to_int() else panic("a refusal ends with a frame")
+  }
+
+  panic("frame 0 is always too early")
 }
 
 test "a generated room can start late, and have spots that overlap across a stair edge" {
