@@ -3,8 +3,9 @@
 import ./body { Body }
 import ./caption { Caption }
 import ./geometry { Point }
-import ./plan { Plan, to_frames }
-import ./track { Track, smoothed }
+import ./plan { Plan }
+import ./rhythm { blur }
+import ./track { Track }
 
 // `corners` has the top left corner of the view on each frame.
 pub data Camera { width: F64, height: F64, corners: List<Point> }
@@ -61,5 +62,5 @@ fn follow(plan: Plan, measure: fn(Int) -> Int) -> List<F64> {
     track.add(F64(step.land_frame), F64(measure(step.support) + measure(step.to)) / 2.0)
   }
 
-  smoothed(track.sample(plan.frame_count(), share => share), to_frames(500, plan.fps))
+  blur(plan, 500).smoothed(track.sample(plan.frame_count(), share => share))
 }

@@ -1,6 +1,6 @@
 import ./plan { FrameRate }
 import ./pose { animate }
-import ./samples { Build, Cues, Pieces, level, planned }
+import ./samples { Build, Cues, Pieces, dash, level, planned }
 import ./scene { parse }
 import ./style { Style }
 
@@ -82,4 +82,8 @@ test "the figure stays in view in any room" (
   fps: FrameRate,
 ) {
   expect keeps_the_figure_in_view(planned(pieces, build, cues, fps))
+}
+
+test "a hurried figure stays in view" {
+  expect keeps_the_figure_in_view(dash(each(-40, 0, 40), :stride, each(24, 120)))
 }

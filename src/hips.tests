@@ -1,6 +1,6 @@
 import ./feet { animate_shoe }
 import ./plan { FrameRate }
-import ./samples { Build, Cues, Pieces, all_in, level, planned }
+import ./samples { Build, Cues, Pieces, all_in, dash, level, planned }
 import ./scene { parse }
 
 fn hips_of(plan: Plan) -> List<Point> {
@@ -60,4 +60,20 @@ test "a slow step's foot takes the weight before the next lands, however soon th
   plan = Plan(level(500, marks), 24)
   expect impact(plan)[501..505].any(weight => weight > 0.5) and impact(plan)[504] < 0.5
   expect legs_always_reach(plan)
+}
+
+test "the hips keep up when the figure is hurried up or down the steepest stairs" {
+  plan = dash(each(-40, 40), each(:stride, :tiptoe), each(24, 120))
+  expect legs_always_reach(plan)
+  hips = hips_of(plan)
+  for step in plan.steps {
+    expect hips[step.land_frame].y > F64(plan.scene.room.ground[step.to])
+  }
+}
+
+test "the hips still rise and dip with each step when it's hurried" {
+  plan = dash(0, :stride, 120)
+  hips = hips_of(plan)
+  step = plan.steps[9]
+  expect hips[step.land_frame - 2].y > hips[step.land_frame + 1].y + 2.0
 }

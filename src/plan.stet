@@ -200,8 +200,11 @@ fn swing_ms(scene: Scene, style: Style, from: Int, to: Int) -> Int {
 // Rounds to the nearest frame.
 pub fn to_frames(ms: Int, fps: FrameRate) -> Int { (ms * fps + 500) / 1000 }
 
+// How long the figure stands before its first step.
+pub fn Plan.opening_frames(self) -> Int { to_frames(opening_ms, @fps) }
+
 // The frame from which both feet stay down.
-pub fn Plan.stop_frame(self) -> Int { @steps.last()?.land_frame else to_frames(opening_ms, @fps) }
+pub fn Plan.stop_frame(self) -> Int { @steps.last()?.land_frame else @opening_frames() }
 
 pub fn Plan.frame_count(self) -> Int {
   claim result > 0

@@ -1,8 +1,8 @@
 // Curves that follow the steps, with a value for each frame, for the body to move by.
 import ./geometry { ease, mix }
-import ./plan { Plan, Step }
+import ./plan { Plan, Step, to_frames }
 import ./style { Style, style_at }
-import ./track { Track }
+import ./track { Blur, Track }
 
 // A style's value, which changes gradually during the first step in a new style. Once the
 // figure has stopped, it straightens up into the stride's posture.
@@ -45,4 +45,23 @@ pub fn impact(plan: Plan) -> List<F64> {
 
   if plan.steps.last() is some(last) { track.add(last.frame_at(2.0), 0.0) }
   track.sample(plan.frame_count(), ease)
+}
+
+// Smooths over this long either way. A hurried step counts as taking its usual time, or the blur
+// would span several steps, and whatever it smooths would fall behind the feet.
+pub fn blur(plan: Plan, ms: Int) -> Blur {
+  var from = plan.opening_frames(), gained = 0
+  var times = List.filled_by(from, frame => frame)
+  for step in plan.steps {
+    frames = step.land_frame - from
+    saved = max(step.usual_frames - frames, 0)
+    for i in 0..frames { times.push(from + i + gained + saved * i / frames) }
+
+    gained += saved
+    from = step.land_frame
+  }
+
+  for frame in from..plan.frame_count() { times.push(frame + gained) }
+
+  Blur { times, radius: to_frames(ms, plan.fps) }
 }

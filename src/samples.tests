@@ -164,3 +164,9 @@ pub fn is_solid(room: Room, x: F64, y: F64) -> Bool {
     in_toy or y < F64(room.ground[cell]) - 0.001
   })
 }
+
+// The steepest stairs, or a level floor, which are taken flat out for the first 24 steps.
+pub fn dash(rise: Rise, style: StyleName, fps: FrameRate) -> Plan {
+  pieces = [Piece.change(style)] + List.filled(8, Piece.flight(40, rise, 4))
+  planned(pieces, none, List.filled(3, Cue { steps: 8, slack: 0 }), fps)
+}
