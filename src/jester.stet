@@ -90,7 +90,7 @@ fn leg(film: Film, body: Body, poses: [Pose], side: Foot) -> Html {
   length = F64(body.foot) / F64(Body {}.foot)
   height = ankle_height(body) / ankle_height(Body {})
 
-  // A scuffing foot can be just 0.02 mm up on the frame before it lands. With the usual rounding,
+  // A scuffing foot can be just 0.01 mm up on the frame before it lands. With the usual rounding,
   // it would touch down early, and slide.
   fine = Film { ..film, places: 4 }
   heel = fine.turned(frame => legs[frame].shoe.pitch, scaled(length, height, heel_art))

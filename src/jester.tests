@@ -39,3 +39,15 @@ test "each leg is drawn down to its own shoe, and the other side's hand leads" {
   expect F64(plan.steps[1].to) < end_x[1] < F64(plan.steps[1].to + 24)
   expect end_x[3] > end_x[2]
 }
+
+test "the slowest and lowest scuff is drawn off the floor until its listed frame" {
+  scene = level(
+    9,
+    `"body": {"leg": 5, "foot": 5}, "styles": [{"from": 0, "style": "trudge"}], "marks": [{"at": 2, "frame": 4000}]`,
+  )
+  plan = Plan(scene, 24)
+  balls = frames_of(drawn(plan), "left-shoe")
+  heights = balls.map(ball => ball.cut(' ').1?.to_float() else panic("a point has two numbers"))
+  lift = plan.steps[0].lift_frame
+  expect heights[lift + 1] < -0.001 and heights[3999] < heights[4000] - 0.001
+}

@@ -4,7 +4,11 @@ import math { pi }
 import ./geometry { Point }
 import ./scene { Scene }
 
-pub type Swing { corners: List<Point>, length: F64, arch: F64 }
+pub type Swing { corners: List<Point>, length: F64, arch: F64, least_air: F64 }
+
+// A slowed foot nears the floor so gradually that it would be drawn there before its frame. So it's
+// kept this share of a leg above its string, which is just under the least at any usual pace.
+const least_air_share = 0.00025
 
 // `from` and `to` are footholds. `lift` is how high the foot would rise over a clear floor.
 pub fn Swing.new(scene: Scene, from: Int, to: Int, lift: F64) -> Swing {
@@ -27,6 +31,7 @@ pub fn Swing.new(scene: Scene, from: Int, to: Int, lift: F64) -> Swing {
     corners,
     length: List.filled_by(corners.size - 1, i => corners[i].distance(corners[i + 1])).sum(),
     arch: max(lift - F64(scene.hurdle(from, to)), air),
+    least_air: F64(scene.body.leg) * least_air_share,
   }
 }
 
@@ -45,7 +50,8 @@ fn pull_tight(edit corners: List<Point>, next: Point) {
 
 // Where the back of the sole is, once the foot has covered this share of its path.
 pub fn Swing.heel_at(self, share: F64) -> Point {
-  @on_string(share * @length).moved(0.0, @arch * (pi * share).sin())
+  air = @arch * (pi * share).sin()
+  @on_string(share * @length).moved(0.0, if 0.0 < share < 1.0 { max(air, @least_air) } else { air })
 }
 
 fn Swing.on_string(self, distance: F64) -> Point {
