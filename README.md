@@ -6,6 +6,7 @@ It writes a looping SVG, which plays in a browser, and a list of footfall frames
     stet build -o tmp/footsteps
     tmp/footsteps examples/nursery.json -o tmp/nursery.svg
     tmp/footsteps examples/blocked.json -o tmp/blocked.svg --footfalls tmp/blocked.csv --fps 30
+    tmp/footsteps examples/cradle.json -o tmp/cradle.svg
 
 The list is printed, unless `--footfalls` names a file. Frames count from 0, at 24 a second unless
 `--fps` gives another rate from 1 to 120. `x` is where the heel lands.
@@ -67,6 +68,9 @@ Both count frames at the run's rate, and neither moves a foothold. No step's sha
 frames, so the first mark along the floor that's too early is refused, unless it's beyond a gap:
 
     footsteps: scene.json: marks[0]: frame 53 is too early, and the earliest is 54
+
+The picture has a purple pennant at each mark, with its hold's length, and a checkered flag at the end.
+Of three holds close together, two lengths may touch. examples/cradle.json is a directed scene.
 
 ## At a gap
 Standard error says where the figure stopped, and then has a line for each thing in the way.

@@ -2,6 +2,7 @@
 import markup
 import ./caption { Caption }
 import ./gap { Gap }
+import ./marks { Mark }
 import ./plan { Plan, Step }
 import ./room { Room, Spot }
 import ./scene { Scene }
@@ -21,7 +22,9 @@ pub fn draw_scenery(plan: Plan, margin: Int) -> Html {
   parts.push(draw_spots(scene))
   parts.push(spot_names(scene))
   for step in plan.steps { parts.push(footprint(scene, step)) }
+  for turn, mark in scene.marks { parts.push(mark_flag(scene, mark, turn)) }
 
+  if scene.end is some(end) { parts.push(end_flag(scene, end)) }
   if plan.gap is some(gap) { parts.push(mark_gap(scene, gap)) }
 
   Html.join(parts)
@@ -141,6 +144,37 @@ fn footprint(scene: Scene, step: Step) -> Html {
   y = if step.to == step.support { 16 } else { 2 }
   """
     <g class="footprint" transform="{at}" fill="{color}"><rect x="{number(-length / 2.0)}" y="{y}" width="{number(length)}" height="2.5" rx="1.2"/><text y="{y + 11}" font-size="7.5">{letter} {step.listed_frame()}</text></g>
+
+    """
+}
+
+// A pennant where the heel belongs, and the hold's length, far enough along to be clear of the
+// frozen leg. The poles take turns at two heights, so that neighbors' words don't run together.
+fn mark_flag(scene: Scene, mark: Mark, turn: Int) -> Html {
+  top = -26 - turn % 2 * 14
+  label: Html = if mark.hold == 0 {
+    ""
+  } else {
+    """
+      <text x="24" y="{top + 9}" font-size="10" font-weight="bold" text-anchor="start" stroke="#faf1de" stroke-width="3" paint-order="stroke">hold {mark.hold}</text>
+      """
+  }
+
+  """
+    <g class="mark" transform="{trim_at(scene, F64(mark.at), scene.room.ground[mark.at])}" fill="#6a2c91"><path d="M0 0V{top}l17 5.5L0 {top + 11}" stroke="#6a2c91" stroke-width="1.2" stroke-linejoin="round"/>{label}</g>
+
+    """
+}
+
+// A checkered flag. It flies backward, clear of a mark's at the same place and of the figure's
+// legs.
+fn end_flag(scene: Scene, end: Int) -> Html {
+  """
+    <g id="end" transform="{trim_at(scene, F64(end), scene.room.ground[end])}" fill="#33242c">
+    <path d="M0 0V-40h-20v15H0" fill="#fff" stroke="#33242c" stroke-width="1.2" stroke-linejoin="round"/>
+    <path d="M-20-40h5v15h-5zM-10-40h5v15h-5zM-20-35H0v5h-20z" fill-rule="evenodd"/>
+    <text x="-10" y="-43" font-size="10" font-weight="bold" stroke="#faf1de" stroke-width="3" paint-order="stroke">end</text>
+    </g>
 
     """
 }

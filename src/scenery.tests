@@ -98,3 +98,20 @@ test "the toy with the smaller area is in front, and at a tie the later one is" 
   expect toys_in("{block}, {skittle}") == [160, 165]
   expect toys_in("{skittle}, {block}") == [165, 160]
 }
+
+test "each mark and the end are flagged on the floor, with each hold's length" {
+  svg = drawn(
+    parse(
+      `{"floor": [{"to": 100}, {"to": 400, "height": 10}], "marks": [{"at": 204, "hold": 30}, {"at": 68}], "end": 340}`
+    )
+  )
+  flags = svg.lines().filter(line => line.contains(`class="mark"`))
+  expect flags.size == 2
+  expect flags[0].contains("translate(68 0)") and not flags[0].contains("hold")
+  expect flags[1].contains("translate(204 -10)") and flags[1].contains(">hold 30<")
+  expect svg.contains(`id="end" transform="translate(340 -10)`)
+}
+
+test "a scene that isn't directed has no flags" {
+  expect not drawn(level(160)).contains(each(`class="mark"`, `id="end"`))
+}
