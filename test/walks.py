@@ -3,80 +3,12 @@
 
 An argument sets how many random scenes are tried.
 """
-import csv
-import json
-import os
 import random
-import subprocess
 import sys
 from collections import Counter
-from pathlib import Path
-from xml.etree import ElementTree
 
-from drawing import SIDES, check_drawing
-from model import Model
+from checks import check, example
 from scenes import LONGEST, random_scene
-
-EXAMPLES = Path(__file__).resolve().parent.parent / "examples"
-
-
-def check_list(model, fps, rows):
-    front = model.start
-    for index, row in enumerate(rows):
-        heel = int(row["x"])
-        assert row["foot"] == SIDES[index % 2], f"footfall {index} is out of turn"
-        assert model.is_foothold(heel), f"a foot is on a spot or an edge at {heel}"
-        if index == len(rows) - 1:
-            assert heel == front, "the feet end apart"
-        else:
-            assert model.can_step(front, heel), f"the step to {heel} is out of reach"
-        assert row["style"] == model.style_at(heel) and int(row["height"]) == model.heights[heel], row
-        assert abs(float(row["seconds"]) - int(row["frame"]) / fps) < 0.000501, row
-        front = heel
-    return front
-
-
-def check(scene, fps):
-    """Returns 1 for each notable case that this walk met, and 0 for the others."""
-    Path("scene.json").write_text(json.dumps(scene))
-    command = [os.environ["PROGRAM"], "scene.json", "-o", "walk.svg", "--fps", str(fps)]
-    run = subprocess.run(command, capture_output=True, text=True)
-    model = Model(scene)
-    end = model.furthest()
-    gap = model.gap_after(end)
-    in_the_way = model.in_the_way(gap[0]) if gap else []
-    try:
-        assert run.returncode == (1 if gap else 0), run.stderr
-        assert f"gap from {gap[0]} to {gap[1]}:" in run.stderr if gap else not run.stderr, run.stderr
-        assert run.stderr.splitlines()[1:] == [f"footsteps: {line}" for line in in_the_way], run.stderr
-        rows = list(csv.DictReader(run.stdout.splitlines()))
-        assert check_list(model, fps, rows) == end, "the figure stops short"
-        listed = [(int(row["frame"]), row["foot"], int(row["x"])) for row in rows]
-        check_drawing(model, ElementTree.parse("walk.svg").getroot(), fps, listed, gap)
-    except Exception:
-        print(f"At {fps} fps, in {json.dumps(scene):.2000}", file=sys.stderr)
-        raise
-
-    crossed = [range(s["from"], s["to"]) for s in model.spots if model.start < s["from"] < end]
-    cases = {
-        "got across": not gap,
-        "stopped at a gap": gap,
-        "was told of a spot": any(": tread" not in line for line in in_the_way),
-        "was told of a tread": any(": tread" in line for line in in_the_way),
-        "was told of several things": len(in_the_way) > 1,
-        "started late": model.start > 0 and rows,
-        "crossed overlapping spots": len(set().union(*crossed)) < sum(map(len, crossed)),
-        "crossed a spot on an edge": any(len({model.heights[x] for x in s}) > 1 for s in crossed),
-        "had several names": sum(bool(spot.get("name")) for spot in model.spots) > 1,
-        "walked on the shortest legs": model.leg == 5 and rows,
-        "walked on the longest legs": model.leg == 500 and rows,
-    }
-    return {name: int(bool(is_met)) for name, is_met in cases.items()}
-
-
-def example(name):
-    return json.loads((EXAMPLES / f"{name}.json").read_text())
-
 
 for fps in (1, 24, 30, 120):
     assert check(example("nursery"), fps)["got across"]
