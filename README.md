@@ -70,7 +70,7 @@ frames, so the first mark along the floor that's too early is refused, unless it
     footsteps: scene.json: marks[0]: frame 53 is too early, and the earliest is 54
 
 The picture has a purple pennant at each mark, with its hold's length, and a checkered flag at the end.
-Of three holds close together, two lengths may touch. examples/cradle.json is a directed scene.
+Where three marks are close together, words may touch. examples/cradle.json is a directed scene.
 
 ## At a gap
 Standard error says where the figure stopped, and then has a line for each thing in the way.

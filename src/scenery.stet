@@ -22,9 +22,10 @@ pub fn draw_scenery(plan: Plan, margin: Int) -> Html {
   parts.push(draw_spots(scene))
   parts.push(spot_names(scene))
   for step in plan.steps { parts.push(footprint(scene, step)) }
-  for turn, mark in scene.marks { parts.push(mark_flag(scene, mark, turn)) }
 
   if scene.end is some(end) { parts.push(end_flag(scene, end)) }
+  for turn, mark in scene.marks { parts.push(mark_flag(scene, mark, turn)) }
+
   if plan.gap is some(gap) { parts.push(mark_gap(scene, gap)) }
 
   Html.join(parts)
@@ -156,7 +157,7 @@ fn mark_flag(scene: Scene, mark: Mark, turn: Int) -> Html {
     ""
   } else {
     """
-      <text x="24" y="{top + 9}" font-size="10" font-weight="bold" text-anchor="start" stroke="#faf1de" stroke-width="3" paint-order="stroke">hold {mark.hold}</text>
+      <text x="24" y="{top + 9}" font-size="9" text-anchor="start" stroke="#faf1de" stroke-width="3" paint-order="stroke">hold {mark.hold}</text>
       """
   }
 
@@ -166,14 +167,13 @@ fn mark_flag(scene: Scene, mark: Mark, turn: Int) -> Html {
     """
 }
 
-// A checkered flag. It flies backward, clear of a mark's at the same place and of the figure's
-// legs.
+// A checkered flag. It flies above the marks' words, and backward, clear of the figure's legs.
 fn end_flag(scene: Scene, end: Int) -> Html {
   """
     <g id="end" transform="{trim_at(scene, F64(end), scene.room.ground[end])}" fill="#33242c">
-    <path d="M0 0V-40h-20v15H0" fill="#fff" stroke="#33242c" stroke-width="1.2" stroke-linejoin="round"/>
-    <path d="M-20-40h5v15h-5zM-10-40h5v15h-5zM-20-35H0v5h-20z" fill-rule="evenodd"/>
-    <text x="-10" y="-43" font-size="10" font-weight="bold" stroke="#faf1de" stroke-width="3" paint-order="stroke">end</text>
+    <path d="M0 0V-60h-20v15H0" fill="#fff" stroke="#33242c" stroke-width="1.2" stroke-linejoin="round"/>
+    <path d="M-20-60h5v15h-5zM-10-60h5v15h-5zM-20-55H0v5h-20z" fill-rule="evenodd"/>
+    <text x="-10" y="-63" font-size="9" stroke="#faf1de" stroke-width="3" paint-order="stroke">end</text>
     </g>
 
     """
