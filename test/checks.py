@@ -26,14 +26,26 @@ def check_list(model, fps, rows):
         assert row["style"] == model.style_at(heel) and int(row["height"]) == model.heights[heel], row
         assert abs(float(row["seconds"]) - int(row["frame"]) / fps) < 0.000501, row
         front = heel
+
+    heels = [int(row["x"]) for row in rows]
+    assert [int(row["frame"]) for row in rows] == model.footfall_frames(heels, fps), "a footfall is mistimed"
+    for at, mark in model.marks.items():
+        if at <= front:
+            frame = int(rows[heels.index(at)]["frame"])
+            assert frame == mark.get("frame", frame), f"the mark at {at} is missed"
     return front
+
+
+def run_program(scene, fps):
+    Path("scene.json").write_text(json.dumps(scene))
+    Path("walk.svg").unlink(missing_ok=True)
+    command = [os.environ["PROGRAM"], "scene.json", "-o", "walk.svg", "--fps", str(fps)]
+    return subprocess.run(command, capture_output=True, text=True)
 
 
 def check(scene, fps):
     """Returns 1 for each notable case that this walk met, and 0 for the others."""
-    Path("scene.json").write_text(json.dumps(scene))
-    command = [os.environ["PROGRAM"], "scene.json", "-o", "walk.svg", "--fps", str(fps)]
-    run = subprocess.run(command, capture_output=True, text=True)
+    run = run_program(scene, fps)
     model = Model(scene)
     end = model.furthest()
     gap = model.gap_after(end)

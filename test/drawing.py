@@ -247,6 +247,25 @@ def check_gap(model, svg, gap):
         assert x + float(line.get("x")) * scale > front, "a limb covers a line"
 
 
+def check_flags(model, svg):
+    flags = svg.findall(".//*[@class='mark']")
+    assert [(numbers(flag.get("transform"))[:2], flag.findtext(SVG + "text")) for flag in flags] == [
+        ([at, -model.heights[at]], f"hold {mark['hold']}" if mark.get("hold") else None)
+        for at, mark in sorted(model.marks.items())
+    ], "a mark's flag is wrong"
+    ends = [numbers(flag.get("transform"))[:2] for flag in svg.iterfind(".//*[@id='end']")]
+    assert ends == ([] if model.end is None else [[model.end, -model.heights[model.end]]]), "the end's flag is wrong"
+
+
+def check_holds(model, svg, listed):
+    holds = [(frame, model.marks[heel].get("hold", 0)) for frame, _, heel in listed[:-1] if heel in model.marks]
+    if not holds:
+        return
+    parts = [animation.get("values").split(";") for animation in svg.iterfind(".//*[@values]")]
+    for frame, hold in holds:
+        assert all(len(set(values[frame:frame + hold + 1])) == 1 for values in parts), "something moves in a hold"
+
+
 def check_drawing(model, svg, fps, listed, gap):
     check_clock(svg, fps)
     check_feet(model, svg, listed)
@@ -254,4 +273,6 @@ def check_drawing(model, svg, fps, listed, gap):
     check_limbs(model, svg)
     check_room(model, svg, listed)
     check_names(model, svg)
+    check_flags(model, svg)
+    check_holds(model, svg, listed)
     check_gap(model, svg, gap)

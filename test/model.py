@@ -1,8 +1,15 @@
 """A plain version of the README's rules, which works from the scene file alone."""
+import math
 import re
+from fractions import Fraction
 
 DEFAULT_BODY = {"leg": 80, "foot": 24, "torso": 50, "arm": 56, "head": 30}
 OTHER_NAMES = {"walk": "stride", "sneak": "tiptoe"}
+PAUSE_AND_SWING_MS = {"stride": (80, 420), "trudge": (290, 500), "tiptoe": (250, 670)}
+
+
+def to_frames(ms, fps):
+    return (ms * fps + 500) // 1000
 
 
 def floor_heights(scene):
@@ -25,6 +32,9 @@ class Model:
         self.styles = sorted((change["from"], change["style"]) for change in scene.get("styles", []))
         self.heights = floor_heights(scene)
         self.length = len(self.heights)
+        self.end = scene.get("end")
+        self.finish = scene.get("end", self.length - self.foot)
+        self.marks = {mark["at"]: mark for mark in scene.get("marks", [])}
         self.spots = scene.get("forbidden", [])
         self.forbidden = {x for spot in self.spots for x in range(spot["from"], spot["to"])}
         self.toys = []  # (from, to, bottom, top)
@@ -51,9 +61,10 @@ class Model:
     def can_step(self, origin, heel):
         low, high = sorted((self.heights[origin], self.heights[heel]))
         return (
-            origin < heel
+            origin < heel <= self.finish
             and 5 * (heel - origin + high - low) <= 6 * self.leg
             and 2 * (max(self.tops[origin:heel + self.foot]) - low) <= self.leg
+            and self.marks.keys().isdisjoint(range(origin + 1, heel))
         )
 
     def furthest(self):
@@ -64,9 +75,36 @@ class Model:
                 reached.append(heel)
         return reached[-1]
 
+    def usual_lengths(self, heels, fps):
+        """The frames that each step takes if it's left alone. `heels` has each footfall."""
+        for origin, heel in zip([self.start] * 2 + heels, heels):
+            pause, swing = PAUSE_AND_SWING_MS[self.style_at(heel)]
+            hurdle = max(self.tops[origin:heel + self.foot]) - max(self.heights[origin], self.heights[heel])
+            yield max(to_frames(pause, fps), 1) + max(to_frames(swing + swing * hurdle // self.leg, fps), 4)
+
+    def footfall_frames(self, heels, fps):
+        """The frame of each footfall, or None if some step's share is under five frames."""
+        marks = [self.marks.get(heel, {}) for heel in heels[:-1]] + [{}]
+        holds = [mark.get("hold", 0) for mark in marks]
+        lengths = list(self.usual_lengths(heels, fps))
+        first, began = 0, to_frames(500, fps)
+        for last, mark in enumerate(marks):
+            if "frame" in mark:
+                pace = Fraction(mark["frame"] - began - sum(holds[first:last]), sum(lengths[first:last + 1]))
+                lengths[first:last + 1] = [length * pace for length in lengths[first:last + 1]]
+                first, began = last + 1, mark["frame"] + holds[last]
+        if any(length < 5 for length in lengths):
+            return None
+
+        frames, time = [], to_frames(500, fps)
+        for length, hold in zip(lengths, holds):
+            frames.append(math.floor(time + length))
+            time += length + hold
+        return frames
+
     def gap_after(self, heel):
-        """(from, to), or None if the toes are at the floor's end."""
-        if heel + self.foot == self.length:
+        """(from, to), or None if the figure got across."""
+        if heel == self.finish:
             return None
         ahead = filter(self.is_foothold, range(heel + 1, self.length))
         return heel + self.foot, next(ahead, self.length)
