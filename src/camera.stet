@@ -3,9 +3,9 @@
 import ./body { Body }
 import ./caption { Caption }
 import ./geometry { Point }
-import ./plan { Plan }
-import ./rhythm { blur }
-import ./track { Track }
+import ./plan { Plan, to_frames }
+import ./rhythm { at_usual_pace }
+import ./track { Track, smoothed }
 
 // `corners` has the top left corner of the view on each frame.
 pub data Camera { width: F64, height: F64, corners: List<Point> }
@@ -62,5 +62,6 @@ fn follow(plan: Plan, measure: fn(Int) -> Int) -> List<F64> {
     track.add(F64(step.land_frame), F64(measure(step.support) + measure(step.to)) / 2.0)
   }
 
-  blur(plan, 500).smoothed(track.sample(plan.frame_count(), share => share))
+  path = track.sample(plan.frame_count(), share => share)
+  at_usual_pace(plan, path, curve => smoothed(curve, to_frames(500, plan.fps)))
 }

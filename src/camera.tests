@@ -87,3 +87,19 @@ test "the figure stays in view in any room" (
 test "a hurried figure stays in view" {
   expect keeps_the_figure_in_view(dash(each(-40, 0, 40), :stride, each(24, 120)))
 }
+
+test "long legs stay in view on steep stairs, where the pace changes suddenly" {
+  timing = each(
+    `{"at": 903}, {"at": 1913, "frame": 175}`,
+    `{"at": 903, "frame": 3000}`,
+    `{"at": 903, "frame": 3000}, {"at": 1913, "frame": 3075}`,
+  )
+  scene = parse("""
+    \{
+      "floor": [\{"to": 600}, \{"to": 2216, "height": 1600, "steps": 16}, \{"to": 2816, "height": 1600}],
+      "body": \{"leg": 200, "foot": 10, "torso": 10, "arm": 10, "head": 10},
+      "marks": [{timing}]
+    }
+    """)
+  expect keeps_the_figure_in_view(Plan(scene, 120))
+}

@@ -1,10 +1,10 @@
 // Carries the hips along between the feet, no higher than both legs can reach.
 import ./feet { Shoe }
 import ./geometry { Point, mix }
-import ./plan { Plan, Step }
-import ./rhythm { blur, by_step, by_style, impact }
+import ./plan { Plan, Step, to_frames }
+import ./rhythm { at_usual_pace, by_step, by_style, impact }
 import ./style { Style }
-import ./track { Track }
+import ./track { Track, smoothed, smoothed_below }
 
 // - `extension`: how straight the legs are, where 1 would lock the knees.
 // - `sag`: how far the hips sink after a landing, as a share of the leg.
@@ -27,13 +27,14 @@ const max_overhang = 0.8
 pub fn animate_hips(plan: Plan, left: [Shoe], right: [Shoe]) -> List<Point> {
   body = plan.scene.body
   leg = F64(body.leg)
-  softening = blur(plan, 80)
+  radius = to_frames(80, plan.fps)
   extensions = by_style(plan, style => carriage(style).extension)
   sags = by_style(plan, style => carriage(style).sag)
   impacts = impact(plan)
   strains = by_step(plan, 0.0, step => strain(plan, step))
 
-  var xs = softening.smoothed(travel(plan)), limits = List<F64>()
+  var xs = at_usual_pace(plan, travel(plan), curve => smoothed(curve, radius))
+  var limits = List<F64>()
   for frame, edit x in xs {
     a = left[frame].ankle(body)
     b = right[frame].ankle(body)
@@ -43,8 +44,9 @@ pub fn animate_hips(plan: Plan, left: [Shoe], right: [Shoe]) -> List<Point> {
     limits.push(min(top_of_leg(a, x, length), top_of_leg(b, x, length)) - sag)
   }
 
-  heights = softening.smoothed_below(limits)
-  List.filled_by(xs.size, frame => Point { x: xs[frame], y: heights[frame] })
+  // A change of pace can put a frame between two of the smoothed ones, and so above its limit.
+  heights = at_usual_pace(plan, limits, curve => smoothed_below(curve, radius))
+  List.filled_by(xs.size, frame => Point { x: xs[frame], y: min(heights[frame], limits[frame]) })
 }
 
 // How hard a step is, from 0 to 1, for its hurdle or for its length and slope. On a hard one the

@@ -1,8 +1,8 @@
 // Curves that follow the steps, with a value for each frame, for the body to move by.
 import ./geometry { ease, mix }
-import ./plan { Plan, Step, to_frames }
+import ./plan { Plan, Step }
 import ./style { Style, style_at }
-import ./track { Blur, Track }
+import ./track { Track }
 
 // A style's value, which changes gradually during the first step in a new style. Once the
 // figure has stopped, it straightens up into the stride's posture.
@@ -47,21 +47,40 @@ pub fn impact(plan: Plan) -> List<F64> {
   track.sample(plan.frame_count(), ease)
 }
 
-// Smooths over this long either way. A hurried step counts as taking its usual time, or the blur
-// would span several steps, and whatever it smooths would fall behind the feet.
-pub fn blur(plan: Plan, ms: Int) -> Blur {
-  var from = plan.opening_frames(), gained = 0
-  var times = List.filled_by(from, frame => frame)
-  for step in plan.steps {
-    frames = step.land_frame - from
-    saved = max(step.usual_frames - frames, 0)
-    for i in 0..frames { times.push(from + i + gained + saved * i / frames) }
-
-    gained += saved
-    from = step.land_frame
+// Smooths a curve as it would be at the usual pace, and then hurries or slows it with the steps.
+// Smoothing over a fixed time would span several hurried steps, and fall out of time with the feet.
+pub fn at_usual_pace(plan: Plan, values: [F64], smooth: fn([F64]) -> List<F64>) -> List<F64> {
+  var actual: List<Int> = [plan.opening_frames()], usual: List<Int> = [plan.opening_frames()]
+  for i, step in plan.steps {
+    actual.push(step.land_frame - (plan.steps.get(i - 1)?.land_frame else plan.opening_frames()))
+    usual.push(step.usual_frames)
   }
 
-  for frame in from..plan.frame_count() { times.push(frame + gained) }
-
-  Blur { times, radius: to_frames(ms, plan.fps) }
+  actual.push(plan.frame_count() - plan.stop_frame())
+  usual.push(plan.frame_count() - plan.stop_frame())
+  stretched(smooth(stretched(values, actual, usual)), usual, actual)
 }
+
+// Changes the length of each part of a curve but the last. A part that keeps its length is copied.
+fn stretched(values: [F64], lengths: [Int], new_lengths: [Int]) -> List<F64> {
+  var curve = List<F64>(), start = 0
+  for part, frames in new_lengths {
+    for frame in 0..frames {
+      at = start + frame * lengths[part] / frames
+      past = frame * lengths[part] % frames
+      curve.push(
+        if past == 0 {
+          values[at]
+        } else {
+          mix(values[at], values[at + 1], F64(past) / F64(frames))
+        }
+      )
+    }
+
+    start += lengths[part]
+  }
+
+  curve
+}
+
+expect stretched([0.0, 4.0, 5.0, 6.0, 7.0, 9.0], [1, 4, 1], [2, 2, 1]) == [0.0, 2.0, 4.0, 6.0, 9.0]

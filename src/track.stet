@@ -38,37 +38,27 @@ test "a track passes through its keys, and keeps the last value" {
   expect track.sample(5, share => share * share) == [10.0, 10.0, 12.5, 20.0, 20.0]
 }
 
-// Which frames are smoothed together: those whose `times` are within `radius` of each other.
-pub data Blur { times: List<Int>, radius: Int }
-
-fn Blur.window(self, values: [F64], frame: Int) -> [F64] {
-  first = @times.partition_point(time => time < @times[frame] - @radius)
-  end = @times.partition_point(time => time <= @times[frame] + @radius)
-  values[first..end]
+// The values within `radius` frames of this one.
+fn window(values: [F64], frame: Int, radius: Int) -> [F64] {
+  values[max(frame - radius, 0)..min(frame + radius + 1, values.size)]
 }
 
-pub fn Blur.smoothed(self, values: [F64]) -> List<F64> {
+pub fn smoothed(values: [F64], radius: Int) -> List<F64> {
   List.filled_by(values.size, frame => {
-    near = @window(values, frame)
+    near = window(values, frame, radius)
     near.sum() / F64(near.size)
   })
 }
 
 // A smooth curve that never goes above the limits. Each value that's averaged for a frame is the
 // lowest of a window that includes that frame.
-pub fn Blur.smoothed_below(self, limits: [F64]) -> List<F64> {
+pub fn smoothed_below(limits: [F64], radius: Int) -> List<F64> {
   lowest = List.filled_by(limits.size, frame => {
-    @window(limits, frame).min() else panic("a window holds its own frame")
+    window(limits, frame, radius).min() else panic("a window holds its own frame")
   })
 
-  @smoothed(lowest)
+  smoothed(lowest, radius)
 }
 
-test "a blur reaches as far as its radius in time" {
-  expect Blur { times: [0, 1, 2, 3], radius: 1 }.smoothed([0.0, 0.0, 6.0, 0.0])
-    == [0.0, 2.0, 2.0, 3.0]
-  expect Blur { times: [0, 1, 5, 6], radius: 1 }.smoothed([0.0, 0.0, 6.0, 0.0])
-    == [0.0, 0.0, 3.0, 3.0]
-  expect Blur { times: [0, 1, 2, 3, 4], radius: 1 }.smoothed_below([9.0, 9.0, 9.0, 0.0, 9.0])
-    == [9.0, 6.0, 3.0, 0.0, 0.0]
-}
+expect smoothed([0.0, 0.0, 6.0, 0.0], 1) == [0.0, 2.0, 2.0, 3.0]
+expect smoothed_below([9.0, 9.0, 9.0, 0.0, 9.0], 1) == [9.0, 6.0, 3.0, 0.0, 0.0]
