@@ -1,5 +1,5 @@
 // What stopped a figure that didn't get across.
-import ./route { is_dead_end }
+import ./route { is_dead_end, is_step }
 import ./scene { Scene }
 
 pub table Reason | message: Str {
@@ -61,6 +61,12 @@ pub fn find_gap(scene: Scene, heel: Int) -> Gap? {
 
   room = scene.room
   toe = heel + scene.body.foot
+
+  // No mark or end can rule out a step of one centimeter, so there's no foothold under the foot.
+  prove not is_step(scene, heel, heel + 1)
+  prove not room.is_safe(heel + 1, toe + 1)
+  prove every skipped in heel + 1..toe { not room.is_safe(skipped, skipped + scene.body.foot) }
+
   for next in toe..room.length() {
     if room.is_foothold(next, next + scene.body.foot) {
       return Gap { from: toe, to: next, reason: why_unreachable(scene, heel, next) }

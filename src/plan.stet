@@ -9,7 +9,7 @@ import ./room { max_extent }
 import ./route { find_route, is_route, is_step }
 import ./scene { Scene }
 import ./style { Style, style_at }
-import ./timing { retime }
+import ./timing { are_on_time, are_usual, retime }
 
 pub type FrameRate = Int where 1 <= it <= 120
 pub type Foot = left | right
@@ -57,6 +57,7 @@ pub type Plan {
   claim is_gait(@scene, @steps) and is_within_reach(@scene, @steps) and closes_once(@steps)
   claim every step in @steps { step.style == style_at(@scene.styles, step.to) }
   claim if @steps.last() is some(last) { last.land_frame <= max_frame }
+  claim knows_its_marks(@scene, @steps) and counts_holds(@steps) and are_on_time(@steps)
 
   // There's a gap exactly when the figure doesn't get across.
   claim (@gap is none) == is_across(@scene, last_heel(@scene, @steps))
@@ -103,6 +104,25 @@ spec fn closes_once(steps: [Step]) -> Bool {
   every i, step in steps { (step.to == step.support) == (i == steps.size - 1) }
 }
 
+// A mark belongs to the step that first lands on it, and to no other.
+spec fn knows_its_marks(scene: Scene, steps: [Step]) -> Bool {
+  every step in steps {
+    (if step.mark is some(mark) {
+      scene.marks.has(mark) and mark.at == step.to and step.to != step.support
+    })
+      and every mark in scene.marks {
+        if mark.at == step.to and step.to != step.support { step.mark == mark }
+      }
+  }
+}
+
+spec fn counts_holds(steps: [Step]) -> Bool {
+  every i, step in steps {
+    0 <= step.held <= i * max_frames
+      and step.held == if i == 0 { 0 } else { steps[i - 1].held + steps[i - 1].hold() }
+  }
+}
+
 pub fn Plan.new(take scene: Scene, fps: FrameRate) -> Plan {
   claim if succeeds { identical(result.scene, old scene) and result.fps == fps }
   claim if fails {
@@ -140,6 +160,7 @@ fn schedule(scene: Scene, heels: [Int], fps: FrameRate) -> List<Step> {
   claim is_gait(scene, result) and is_within_reach(scene, result) and closes_once(result)
   claim every step in result { step.style == style_at(scene.styles, step.to) }
   claim if result.last() is some(last) { last.land_frame <= max_frame }
+  claim knows_its_marks(scene, result) and counts_holds(result) and are_usual(result)
   claim last_heel(scene, result) == heels[heels.size - 1]
 
   var steps = List<Step>(), frame = to_frames(opening_ms, fps), held = 0
@@ -156,6 +177,9 @@ fn schedule(scene: Scene, heels: [Int], fps: FrameRate) -> List<Step> {
     invariant if i > 0 {
       steps[i - 1].land_frame == frame and steps[i - 1].foot == foot_for(i - 1)
     }
+
+    invariant held == if i == 0 { 0 } else { steps[i - 1].held + steps[i - 1].hold() }
+    invariant knows_its_marks(scene, steps) and counts_holds(steps) and are_usual(steps)
 
     from = heels[max(i - 1, 0)]
     to = heels[min(i + 1, heels.size - 1)]

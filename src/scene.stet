@@ -17,11 +17,11 @@ pub type Scene {
   claim is_in_order(@styles)
   claim if @end is some(end) { @start <= end and @room.is_safe(end, end + @body.foot) }
   claim is_along_the_floor(@marks)
-  claim every mark in @marks {
-    @start < mark.at
-      and @room.is_safe(mark.at, mark.at + @body.foot)
-      and if @end is some(end) { mark.at <= end }
-  }
+  claim every mark in @marks { can_mark(@room, @body, @start, @end, mark.at) }
+
+spec fn can_mark(room: Room, body: Body, start: Int, end: Position?, at: Int) -> Bool {
+  start < at and room.is_safe(at, at + body.foot) and if end is some(heel) { at <= heel }
+}
 
 pub data InvalidScene { message: Text }
 
@@ -61,10 +61,34 @@ fn Scene.directed(take self, end: Position?, entries: [MarkEntry]) -> Scene {
   Scene { ..self, end, marks }
 }
 
+spec fn MarkEntry.to_mark(self, index: Int) -> Mark {
+  Mark { index, at: @at, frame: @frame, hold: @hold }
+}
+
+spec fn are_marks_of(entries: [MarkEntry], marks: [Mark]) -> Bool {
+  marks.size == entries.size and every index, entry in entries { marks.has(entry.to_mark(index)) }
+}
+
 // Returns the marks in order along the floor.
 fn read_marks(scene: Scene, end: Position?, entries: [MarkEntry]) -> List<Mark> {
+  claim if succeeds { is_along_the_floor(result) and are_marks_of(entries, result) }
+  claim if succeeds {
+    every mark in result { can_mark(scene.room, scene.body, scene.start, end, mark.at) }
+  }
+
   var marks = List<Mark>(), places = Set<Int>(), held = 0
   for index, entry in entries {
+    invariant marks.size == index
+    invariant every i, mark in marks {
+      mark == entries[i].to_mark(i)
+        and places.has(mark.at)
+        and can_mark(scene.room, scene.body, scene.start, end, mark.at)
+    }
+
+    invariant every later in 0..index {
+      every earlier in 0..later { marks[earlier].at != marks[later].at }
+    }
+
     if entry.at <= scene.start {
       fail invalid("marks", index, "must be after the start at {scene.start}")
     }
@@ -126,13 +150,14 @@ pub fn parse(source: [u8]) -> Scene {
 fn SceneFile.to_scene(self) -> Scene {
   claim never panics
 
-  // No spot is dropped or moved on its way from the file to the plan.
+  // No spot or mark is dropped or moved on its way from the file to the plan.
   claim if succeeds {
     result.room.spots == @forbidden
       and is_floor(@floor, result.room.ground)
       and result.body == @body
       and result.start == @start
       and result.end == @end
+      and are_marks_of(@marks, result.marks)
   }
 
   ground = lay_floor(@floor)
