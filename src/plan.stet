@@ -2,6 +2,8 @@
 //
 // This clock stops during a hold, so the figure is animated as if there were none. The film, which
 // is what the list and the picture count by, then repeats each frame that's held.
+part holds
+
 import ./gap { Gap, find_gap, is_across }
 import ./geometry { mix }
 import ./marks { Mark, mark_at, max_frames }
@@ -57,6 +59,7 @@ pub type Plan {
   claim is_gait(@scene, @steps) and is_within_reach(@scene, @steps) and closes_once(@steps)
   claim every step in @steps { step.style == style_at(@scene.styles, step.to) }
   claim if @steps.last() is some(last) { last.land_frame <= max_frame }
+  claim @steps.size <= max_extent + 1
   claim knows_its_marks(@scene, @steps) and counts_holds(@steps) and are_on_time(@steps)
 
   // There's a gap exactly when the figure doesn't get across.
@@ -237,16 +240,6 @@ pub fn Plan.frame_count(self) -> Int {
   @stop_frame() + to_frames(ending_ms, @fps)
 }
 
-// The number of frames in the film, holds and all.
-pub fn Plan.film_length(self) -> Int { @frame_count() + (@steps.last()?.held else 0) }
-
-// The frame of the plan that this frame of the film shows.
-pub fn Plan.shown_at(self, film_frame: Int) -> Int {
-  landed = @steps.partition_point(step => step.listed_frame() <= film_frame)
-  latest = @steps[..landed].last() else return film_frame
-  max(film_frame - latest.held - latest.hold(), latest.land_frame)
-}
-
 spec fn Step.has_landed(self, foot: Foot, frame: Int) -> Bool {
   @foot == foot and @land_frame <= frame
 }
@@ -321,4 +314,30 @@ pub proof fn a_foot_lands_on_its_listed_frame(plan: Plan, step: Step) {
 
 pub proof fn one_foot_is_always_planted(plan: Plan, frame: Int) {
   claim plan.placement(:left, frame) is :planted(_) or plan.placement(:right, frame) is :planted(_)
+}
+
+// The figure stops short of a mark, or lands on it at its frame and then holds for its length.
+pub proof fn no_mark_is_missed(plan: Plan, mark: Mark) {
+  require plan.scene.marks.has(mark)
+  claim last_heel(plan.scene, plan.steps) < mark.at or any step in plan.steps {
+    step.to == mark.at
+      and step.support < mark.at
+      and step.hold() == mark.hold
+      and if mark.frame is some(frame) { step.listed_frame() == frame }
+  }
+
+  stays_before_or_lands(plan, mark, plan.steps.size)
+}
+
+proof fn stays_before_or_lands(plan: Plan, mark: Mark, count: Int) {
+  require plan.scene.marks.has(mark) and 0 <= count <= plan.steps.size
+  claim front_heel(plan.scene, plan.steps, count) < mark.at
+    or any step in plan.steps { step.to == mark.at and step.support < mark.at }
+
+  if count > 0 { stays_before_or_lands(plan, mark, count - 1) }
+}
+
+pub proof fn no_foot_passes_the_end(plan: Plan, step: Step) {
+  require plan.steps.has(step)
+  claim if plan.scene.end is some(end) { step.to <= end }
 }
