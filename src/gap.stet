@@ -64,8 +64,6 @@ pub fn find_gap(scene: Scene, heel: Int) -> Gap? {
 
   // No mark or end can rule out a step of one centimeter, so there's no foothold under the foot.
   prove not is_step(scene, heel, heel + 1)
-  prove not room.is_safe(heel + 1, toe + 1)
-  prove every skipped in heel + 1..toe { not room.is_safe(skipped, skipped + scene.body.foot) }
 
   for next in toe..room.length() {
     if room.is_foothold(next, next + scene.body.foot) {

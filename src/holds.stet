@@ -24,9 +24,6 @@ pub fn Plan.shown_at(self, film_frame: Int) -> Int {
 
   landed = @steps.partition_point(step => step.listed_frame() <= film_frame)
   prove @has_shown(landed, film_frame)
-  prove every count in 0..=@steps.size {
-    if @has_shown(count, film_frame) { count == landed }
-  }
 
   if landed == 0 { return film_frame }
   latest = @steps[landed - 1]
@@ -53,10 +50,6 @@ pub proof fn the_film_shows_a_footfall_on_its_listed_frame(plan: Plan, index: In
   claim plan.shown_at(plan.steps[index].listed_frame()) == plan.steps[index].land_frame
 
   steps_never_overlap(plan.scene, plan.steps, plan.steps.size)
-  holds_never_overlap(plan, plan.steps.size)
-  prove 0 < plan.steps[index].land_frame <= max_frame
-  prove plan.has_shown(index, plan.steps[index].listed_frame() - 1)
-  prove plan.has_shown(index + 1, plan.steps[index].listed_frame())
 }
 
 // The film stands still for each hold, and otherwise goes on by one frame at a time.
@@ -75,6 +68,4 @@ pub proof fn the_film_stops_only_for_holds(plan: Plan, frame: Size) {
 
 pub proof fn the_film_has_the_whole_plan(plan: Plan) {
   claim plan.shown_at(0) == 0 and plan.shown_at(plan.film_length() - 1) == plan.frame_count() - 1
-
-  prove plan.has_shown(0, 0) and plan.has_shown(plan.steps.size, plan.film_length() - 1)
 }

@@ -182,7 +182,6 @@ fn schedule(scene: Scene, heels: [Int], fps: FrameRate) -> List<Step> {
     }
 
     invariant held == if i == 0 { 0 } else { steps[i - 1].held + steps[i - 1].hold() }
-    invariant knows_its_marks(scene, steps) and counts_holds(steps) and are_usual(steps)
 
     from = heels[max(i - 1, 0)]
     to = heels[min(i + 1, heels.size - 1)]

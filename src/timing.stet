@@ -55,6 +55,7 @@ pub fn retime(usual: [Step], opening: Int) -> List<Step> {
 
   var steps = List<Step>(), start = opening
   for i, step in usual {
+    // The steps up to the last mark with a frame are settled, and those since are waiting.
     invariant steps.size <= i and is_retiming(steps, usual, opening) and are_on_time(steps)
     invariant start == last_footfall(steps, steps.size, opening) and opening <= start <= max_frames
     invariant every k in steps.size..i { usual[k].mark?.frame is none }
