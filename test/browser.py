@@ -8,7 +8,7 @@ from pathlib import Path
 
 from chromium import evaluate
 
-NURSERY = Path(__file__).resolve().parent.parent / "examples" / "nursery.json"
+EXAMPLES = Path(__file__).resolve().parent.parent / "examples"
 
 # Returns the times at which the shoe isn't where the listed frame has it.
 SEEK = """
@@ -29,9 +29,9 @@ function run() {
 }
 """
 
-for fps in (24, 25, 120):
-    command = [os.environ["PROGRAM"], NURSERY, "-o", "walk.svg", "--fps", str(fps)]
+for name, fps in (("nursery", 24), ("nursery", 25), ("nursery", 120), ("cradle", 24)):
+    command = [os.environ["PROGRAM"], EXAMPLES / f"{name}.json", "-o", "walk.svg", "--fps", str(fps)]
     listed = subprocess.run(command, capture_output=True, text=True, check=True, timeout=120).stdout
     rows = list(csv.DictReader(listed.splitlines()))
     missed = evaluate(f"const fps = {fps}, rows = {json.dumps(rows)};{SEEK}", Path("walk.svg").read_text())
-    assert rows and not missed, f"at {fps} fps, the listed frame isn't showing at {missed}"
+    assert rows and not missed, f"in {name} at {fps} fps, the listed frame isn't showing at {missed}"

@@ -5,6 +5,7 @@ An argument sets how many random scenes are tried.
 """
 import bisect
 import csv
+import hashlib
 import random
 import sys
 from collections import Counter
@@ -76,6 +77,18 @@ def check_random(rng):
     assert heels_of(scene, fps) == heels, f"the timing moved a foothold in {scene}"
     return met
 
+
+# These digests are of what the program wrote before it had marks or an end.
+for name, digest in (("nursery", "659cefe464c0a03b"), ("blocked", "ae9663107578c04e")):
+    for scene in (example(name), example(name) | {"marks": []}):
+        written = run_program(scene, 24).stdout.encode() + Path("walk.svg").read_bytes()
+        assert hashlib.sha256(written).hexdigest().startswith(digest), f"the {name} example has changed"
+
+# The latest frame and the longest hold.
+marks = [{"at": 68, "frame": 100000, "hold": 100000}]
+run = run_program({"floor": [{"to": 92}], "marks": marks}, 24)
+assert [row["frame"] for row in csv.DictReader(run.stdout.splitlines())] == ["100000", "200012"], run
+assert run.returncode == 0 and ">R 200012<" in Path("walk.svg").read_text()
 
 for fps in (12, 24, 30):
     assert check(example("cradle"), fps)["got across"]
