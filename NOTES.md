@@ -35,6 +35,7 @@
 - The earliest frame that a refusal gives can be over 100,000. Then an earlier mark has to give way.
 - A hurried or slowed step keeps the proportion of its pause to its swing, as far as it can with one
   frame for the pause and four for the swing.
+- However slow a swing is, the foot stays a hair above the floor until its listed frame.
 - A hold freezes the camera and the hat too. A hold of 0 is no hold, and its flag shows no length.
 - Marks and an end that lie beyond a gap are flagged too.
 - There's no WAV, and frame rates are whole numbers.

@@ -16,7 +16,8 @@ The list is printed, unless `--footfalls` names a file. Frames count from 0, at 
     36,1.500,right,stride,149,0
 
 The exit code is 0 if the figure got across, and 1 if it stopped at a gap, which is marked in red.
-Both outputs are written either way. It's 2 for bad input, and 3 if an output couldn't be saved.
+Both outputs are written either way. It's 2 for bad input, when nothing is written, and 3 if an output
+couldn't be saved.
 
 ## The scene
 A scene is JSON, in whole centimeters. The figure goes from left to right. Only `floor` is required.
@@ -93,30 +94,40 @@ In the picture, the gap's mark shows the first three of these lines beneath its 
 
 ## What's proved, and what's tested
 Proved of the plan, for every room, body and frame rate:
-- Every scene that's accepted gets a plan. The search never panics, and always ends.
+- Planning never panics, and always ends. It refuses a scene only if some mark has a `frame`.
 - No foot lands on a forbidden spot or straddles a stair edge.
 - Left and right strictly alternate, the left goes first, and on every frame at least one is planted.
 - The feet are together on the first frame and on the last.
-- A foot is in the air only during its own step. Otherwise it's where it last landed, or at the start.
+- A foot is in the air only during its own step, which swings for at least four frames at any pace.
+  Otherwise it's where it last landed, or at the start.
 - Every step is within the body's reach and lift, as measured from the floor and the toys themselves.
   It has the style of the place where its heel lands.
-- No series of such steps goes further than the plan does.
-- There's a gap exactly when the toes fall short of the floor's end. It runs from the toes to the next
-  foothold, or to the floor's end if there's none. Its reason, such as "too far to step", is true of
-  the step to that foothold, though something further on may be the thing to move.
+- No heel passes the end. Unless the figure stops short of a mark, a heel lands exactly on it, and on
+  its frame if it has one.
+- The plan stands still for each hold's length, from the first footfall on its mark, and at no other
+  time is a frame repeated or skipped. Drawing the figure from those frames is only tested.
+- No series of such steps, missing no mark and not passing the end, goes further than the plan does.
+- There's a gap exactly when the heels fall short of the end or, if there's none, the toes fall short
+  of the floor's end. It runs from the toes to the next foothold, or to the floor's end if there's
+  none. Its reason, such as "too far to step", is true of the step to that foothold, though something
+  further on may be the thing to move.
 - The things found in the way are every spot and the first short tread that begin within a reach of
   the gap's start, and nothing else. Each is found once, in the order above. Turning them into lines,
   and printing and drawing those, is only tested.
 
-Proved of the scene, once its JSON is decoded: the spots, the body and the start are the file's. The
-floor ends with its last section, each section ends at its height, and one without `steps` is level.
+Proved of the scene, once its JSON is decoded: the spots, the body, the start, the marks and the end
+are the file's. The floor ends with its last section, each section ends at its height, and one without
+`steps` is level.
 
 The rest of reading a scene is only tested: decoding the JSON, spacing a flight's stairs, reading the
-styles, and which files are accepted or refused. So are how long a step takes, that it's near its
-style's natural stride, and everything after the plan, which is the list, the picture and the exit code:
+styles, and which files are accepted or refused. So are how long a step takes, how steps share the
+time before a mark, the earliest frame that a refusal gives, that a step is near its style's natural
+stride, and everything after the plan, which is the list, the picture and the exit code:
 - The shoes are drawn on the listed footholds, land on the listed frames, and don't slide.
 - A shoe never passes through a toy or a stair.
-- The floor, the spots, the footprints and the gap are drawn where they are.
+- The floor, the spots, the footprints, the flags and the gap are drawn where they are.
+- Nothing moves during a hold, and a `frame` or a `hold` moves no foothold.
+- A scene with no marks and no end gives what it did before. The gate checks this on two examples.
 - Names take turns on their two lines, however the spots are listed, and smaller toys are in front.
 - The lines at a gap are printed, and the first three are drawn in view and clear of the figure.
 - The limbs never stretch, the arms oppose the legs, and the limbs and the head stay in view.
@@ -125,9 +136,10 @@ style's natural stride, and everything after the plan, which is the list, the pi
 The tests generate scene files with any body, start and frame rate, and with spots that overlap or
 cross a stair edge. test/walks.py runs the built command on the examples, the longest room and 300
 random scenes. It reads each saved SVG back frame by frame, and compares it with the list and with a
-plain model of the rules. test/browser.py goes to each of the nursery's footfalls in Chromium, and
-checks that the listed frame is showing. test/captions.py has it measure the words at a gap, for
-figures of every extreme shape. No other browser has been tried.
+plain model of the rules. test/directed.py does the same for 150 scenes with marks, whose figures are
+hurried, slowed and held. test/browser.py goes to each footfall of the nursery and the cradle in
+Chromium, and checks that the listed frame is showing. test/captions.py has it measure the words at a
+gap, for figures of every extreme shape. No other browser has been tried.
 
 The drawing isn't proved free of panics. It checks at run time that the animation's numbers are
 finite and its keyframes are in order, and panics if they aren't.
