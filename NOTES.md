@@ -1,8 +1,10 @@
 # Notes
 
 ## Open questions about the spec
-- Should a gap say so when a mark is what stops the figure? A mark at the bottom of a pit that could
-  be stepped over gives "too far down to step", like any other gap, and the mark isn't named.
+- With `--twos`, may the pairs move off the even frames? A footfall on an odd frame would be drawn a
+  frame late, against rules 5 and 10. So each footfall begins a drawing, and after an odd one the
+  jester changes on odd frames, while other characters may change on even ones. Going straight back to
+  even frames would take two single drawings at each odd footfall.
 
 ## Rules that must always hold
 1. No foot lands on a forbidden spot or straddles a stair edge.
@@ -19,6 +21,8 @@
 10. Every mark that's reached has its footfall on its frame, if it has one, in the list and the picture.
 11. A `frame` or a `hold` never changes a foothold, and the rules above hold at any pace.
 12. A scene with no marks and no end gives the list and the picture that it did before there were any.
+13. With `--twos`, the figure and the camera never change on different beats, and no pose is invented.
+14. `--twos` changes only the picture. Without it, the list and the picture are as they were before.
 
 ## Other rules that a user would notice
 - The figure starts with its feet together, steps off with the left, and ends with them together.
@@ -38,6 +42,10 @@
 - However slow a swing is, the foot stays a hair above the floor until its listed frame.
 - A hold freezes the camera and the hat too. A hold of 0 is no hold, and its flag shows no length.
 - Marks and an end that lie beyond a gap are flagged too.
+- A gap that a mark causes reads like any other gap, and the mark isn't named.
+- With `--twos`, where a footfall is an odd number of frames after the one before, or after frame 0,
+  the drawing just before it stays for one frame. If that step begins with a hold, the held drawing
+  takes up the odd frame instead. So a hold can look one frame longer, but never shorter.
 - There's no WAV, and frame rates are whole numbers.
 - A sole may touch the side of a spot or a stair edge, though the search prefers to leave some space.
 - The natural stride is 85% of the leg when striding, 62% on tiptoe and 48% when trudging. The style
