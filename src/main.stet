@@ -15,6 +15,7 @@ data Options {
   out: cli.File,         // save the animated SVG here
   footfalls: cli.File?,  // save the list of footfalls here, and don't print it
   fps: FrameRate = 24,   // frames per second
+  twos: Bool,            // show each drawing for two frames, and keep each footfall on its frame
 }
 
 Options is cli.Cli { scene as "SCENE", out as "-o --out" }
@@ -85,7 +86,7 @@ fn would_overwrite(output: Path, other: Path) -> Bool {
 }
 
 fn write_results(options: Options, plan: Plan) {
-  io.save_or_print(options.out.path(), add => add(draw(plan)))
+  io.save_or_print(options.out.path(), add => add(draw(plan, options.twos)))
   io.save_or_print(options.footfalls?.path(), add => add(footfalls_csv(plan)))
 }
 

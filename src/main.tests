@@ -147,3 +147,74 @@ test "an output that can't be saved is reported" with scenarios {
       == failure(3, `"no/list": no such file or folder`)
   })
 }
+
+// The values of each of a picture's animations, frame by frame.
+fn animations(file: Str) -> List<List<Text>> {
+  svg = read_file(file) else panic("no picture was saved")
+  svg.split_text(` values="`)
+    .list()[1..]
+    .map(rest => { rest.cut('"').0.split(';').map(value => "{value}") })
+}
+
+// Checks a scene whose footfalls are all on even frames. The rows have a space between them.
+fn expect_even_pairs(source: Str, rows: Str, fps: Int = 24, exit_code: u8 = 0) {
+  scenarios.run(main, autostart: false, files: [("scene", source.bytes)], () => {
+    list = "frame,seconds,foot,style,x,height\n{rows.replace(" ", "\n")}\n"
+    run = run_command("scene -o twos --fps {fps} --twos")
+    expect run.exit_code == exit_code and run.stdout == list
+    expect run == run_command("scene -o ones --fps {fps}")
+    expect animations("twos")
+      == animations("ones").map(ones => List.filled_by(ones.size, frame => ones[frame / 2 * 2]))
+
+    expect run_command("--twos scene -o again --fps {fps} --footfalls list").stdout == ""
+    expect read_file("list") == list and read_file("again") == read_file("twos")
+  })
+}
+
+test "--twos pairs the picture's frames, and changes nothing else" with scenarios {
+  expect_even_pairs(
+    `{"floor": [{"to": 228}]}`,
+    "24,1.000,left,stride,68,0 36,1.500,right,stride,136,0 48,2.000,left,stride,204,0 60,2.500,right,stride,204,0",
+  )
+  expect_even_pairs(
+    `{"floor": [{"to": 520}], "forbidden": [{"name": "rattle", "from": 108, "to": 122, "height": 9}, {"name": "toy box", "from": 380, "to": 460, "height": 45}], "styles": [{"from": 170, "style": "sneak"}], "marks": [{"at": 68, "frame": 22}, {"at": 204, "frame": 96, "hold": 30}], "end": 340}`,
+    "22,0.917,left,stride,68,0 48,2.000,right,stride,146,0 96,4.000,left,tiptoe,204,0 148,6.167,right,tiptoe,250,0 170,7.083,left,tiptoe,295,0 192,8.000,right,tiptoe,340,0 214,8.917,left,tiptoe,340,0",
+  )
+  expect_even_pairs(
+    `{"floor": [{"to": 400}], "end": 136}`,
+    "60,1.000,left,stride,68,0 90,1.500,right,stride,136,0 120,2.000,left,stride,136,0",
+    fps: 60,
+  )
+  expect_even_pairs(
+    `{"floor": [{"to": 400}], "forbidden": [{"name": "creaky board", "from": 160, "to": 300}]}`,
+    "24,1.000,left,stride,68,0 36,1.500,right,stride,136,0 48,2.000,left,stride,136,0",
+    exit_code: 1,
+  )
+}
+
+test "--twos takes no value, is in the help, and leaves a refusal as it is" with scenarios {
+  source = `{"floor": [{"to": 400}], "marks": [{"at": 204, "frame": 20}]}`
+  scenarios.run(
+    main,
+    autostart: false,
+    files: [("scene", source.bytes), ("stair", stair.bytes)],
+    () => {
+      expect run_command("scene -o svg --twos")
+        == failure(2, "scene: marks[0]: frame 20 is too early, and the earliest is 27")
+      expect run_command("stair -o svg --twos=2").exit_code == 2
+      expect read_file("svg") is none
+      expect run_command("--help").stdout.contains("--twos ")
+    },
+  )
+}
+
+test "a gap that a mark causes reads like any other" with scenarios {
+  source = `{"floor": [{"to": 92}, {"to": 122, "height": -60}, {"to": 400}], "marks": [{"at": 95}]}`
+  scenarios.run(main, autostart: false, files: [("scene", source.bytes)], () => {
+    expect run_command("scene -o svg") == CommandResult {
+      exit_code: 1,
+      stdout: "frame,seconds,foot,style,x,height\n24,1.000,left,stride,68,0\n36,1.500,right,stride,68,0\n",
+      stderr: "footsteps: stopped at a gap from 92 to 92: too far down to step\n",
+    }
+  })
+}

@@ -7,8 +7,8 @@ import ./plan { Plan }
 import ./scenery { draw_scenery }
 import ./svg { Film, number }
 
-pub fn draw(plan: Plan) -> Text {
-  film = Film.of(plan)
+pub fn draw(plan: Plan, is_on_twos: Bool = false) -> Text {
+  film = Film.of(plan, is_on_twos)
   camera = Camera.following(plan)
   margin = camera.width.ceil().to_int() else panic("the view is a few statures wide")
   world = Html.join([draw_scenery(plan, margin), draw_jester(plan, film)])

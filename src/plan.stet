@@ -2,7 +2,7 @@
 //
 // This clock stops during a hold, so the figure is animated as if there were none. The film, which
 // is what the list and the picture count by, then repeats each frame that's held.
-part holds
+part holds, twos
 
 import ./gap { Gap, find_gap, is_across }
 import ./geometry { mix }

@@ -26,11 +26,15 @@ pub table Channel | opening: Str {
 }
 
 // The frames and the speed of the animation, which all of its parts share, and the decimal places
-// that its values are written to. `frames` are the plan's, and one that's held is repeated.
+// that its values are written to. `frames` are the plan's, and one that stays is repeated.
 pub data Film { frames: List<Int>, fps: FrameRate, places: Int = usual_places }
 
-pub fn Film.of(plan: Plan) -> Film {
-  Film { frames: List.filled_by(plan.film_length(), frame => plan.shown_at(frame)), fps: plan.fps }
+pub fn Film.of(plan: Plan, is_on_twos: Bool = false) -> Film {
+  frames = List.filled_by(plan.film_length(), frame => {
+    plan.shown_at(if is_on_twos { plan.on_twos(frame) } else { frame })
+  })
+
+  Film { frames, fps: plan.fps }
 }
 
 fn Film.numbers(self, values: [F64]) -> Text {
