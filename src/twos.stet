@@ -5,6 +5,11 @@ part of plan
 // footfall, since one on the second frame of a pair would be drawn later than it's listed.
 pub fn Plan.on_twos(self, film_frame: Size) -> Int {
   landed = @steps.partition_point(step => step.listed_frame() <= film_frame)
-  footfall = @steps.get(landed - 1)?.listed_frame() else 0
-  film_frame - (film_frame - footfall) % 2
+  latest = @steps.get(landed - 1) else return film_frame - film_frame % 2
+  footfall = latest.listed_frame()
+
+  // After a hold, the pairs count back from the next footfall. Any odd frame is then in the hold,
+  // where it can't be seen.
+  beat = if latest.hold() > 0 { @steps[landed].listed_frame() } else { footfall }
+  max(film_frame - (film_frame - beat).floor_mod(2), footfall)
 }
