@@ -29,8 +29,8 @@ function run() {
 }
 """
 
-for name, fps in (("nursery", 24), ("nursery", 25), ("nursery", 120), ("cradle", 24)):
-    command = [os.environ["PROGRAM"], EXAMPLES / f"{name}.json", "-o", "walk.svg", "--fps", str(fps)]
+for name, fps, *options in (("nursery", 24), ("nursery", 25), ("nursery", 120), ("cradle", 24), ("nursery", 25, "--twos")):
+    command = [os.environ["PROGRAM"], EXAMPLES / f"{name}.json", "-o", "walk.svg", "--fps", str(fps), *options]
     listed = subprocess.run(command, capture_output=True, text=True, check=True, timeout=120).stdout
     rows = list(csv.DictReader(listed.splitlines()))
     missed = evaluate(f"const fps = {fps}, rows = {json.dumps(rows)};{SEEK}", Path("walk.svg").read_text())

@@ -9,6 +9,7 @@ from xml.etree import ElementTree
 
 from drawing import SIDES, check_drawing
 from model import Model
+from twos import check_twos
 
 EXAMPLES = Path(__file__).resolve().parent.parent / "examples"
 
@@ -36,14 +37,14 @@ def check_list(model, fps, rows):
     return front
 
 
-def run_program(scene, fps):
+def run_program(scene, fps, *options):
     Path("scene.json").write_text(json.dumps(scene))
     Path("walk.svg").unlink(missing_ok=True)
-    command = [os.environ["PROGRAM"], "scene.json", "-o", "walk.svg", "--fps", str(fps)]
+    command = [os.environ["PROGRAM"], "scene.json", "-o", "walk.svg", "--fps", str(fps), *options]
     return subprocess.run(command, capture_output=True, text=True)
 
 
-def check(scene, fps):
+def check(scene, fps, also_on_twos=False):
     """Returns 1 for each notable case that this walk met, and 0 for the others."""
     run = run_program(scene, fps)
     model = Model(scene)
@@ -58,6 +59,11 @@ def check(scene, fps):
         assert check_list(model, fps, rows) == end, "the figure stops short"
         listed = [(int(row["frame"]), row["foot"], int(row["x"])) for row in rows]
         check_drawing(model, ElementTree.parse("walk.svg").getroot(), fps, listed, gap)
+        if also_on_twos:
+            ones = Path("walk.svg").read_text()
+            again = run_program(scene, fps, "--twos")
+            assert (again.returncode, again.stdout, again.stderr) == (run.returncode, run.stdout, run.stderr), again
+            check_twos(model, ones, Path("walk.svg").read_text(), fps, listed, gap)
     except Exception:
         print(f"At {fps} fps, in {json.dumps(scene):.2000}", file=sys.stderr)
         raise

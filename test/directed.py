@@ -1,5 +1,5 @@
 #!/usr/bin/env python3
-"""Does what walks.py does, for scenes with marks and an end.
+"""Does what walks.py does, for scenes with marks and an end, and then again on twos.
 
 An argument sets how many random scenes are tried.
 """
@@ -72,7 +72,7 @@ def check_random(rng):
             mark["frame"] = earliest + slack
             met.add("went flat out" if slack == 0 else "had time to spare")
 
-    if check(scene, fps)["got across"] and "end" in scene:
+    if check(scene, fps, also_on_twos=True)["got across"] and "end" in scene:
         met.add("reached an end")
     assert heels_of(scene, fps) == heels, f"the timing moved a foothold in {scene}"
     return met
@@ -84,6 +84,10 @@ for name, digest in (("nursery", "659cefe464c0a03b"), ("blocked", "ae9663107578c
         written = run_program(scene, 24).stdout.encode() + Path("walk.svg").read_bytes()
         assert hashlib.sha256(written).hexdigest().startswith(digest), f"the {name} example has changed"
 
+# This one is of what it wrote before it had --twos.
+written = run_program(example("cradle"), 24).stdout.encode() + Path("walk.svg").read_bytes()
+assert hashlib.sha256(written).hexdigest().startswith("8d0b8feee1ec1bae"), "the cradle example has changed"
+
 # The latest frame and the longest hold.
 marks = [{"at": 68, "frame": 100000, "hold": 100000}]
 run = run_program({"floor": [{"to": 92}], "marks": marks}, 24)
@@ -91,7 +95,8 @@ assert [row["frame"] for row in csv.DictReader(run.stdout.splitlines())] == ["10
 assert run.returncode == 0 and ">R 200012<" in Path("walk.svg").read_text()
 
 for fps in (12, 24, 30):
-    assert check(example("cradle"), fps)["got across"]
+    assert check(example("cradle"), fps, also_on_twos=True)["got across"]
+    assert check(example("nursery"), fps, also_on_twos=True)["got across"]
 
 # A very slow scuff stays off the floor until its frame, and then the next step is as quick as can be.
 for foot in (5, 500):
