@@ -30,6 +30,11 @@ pub table Channel | opening: Str {
 pub data Film { frames: List<Int>, fps: FrameRate, places: Int = usual_places }
 
 pub fn Film.of(plan: Plan, is_on_twos: Bool = false) -> Film {
+  claim result.fps == plan.fps and result.frames.size == plan.film_length()
+  claim every frame, shown in result.frames {
+    shown == plan.shown_at(if is_on_twos { plan.on_twos(frame) } else { frame })
+  }
+
   frames = List.filled_by(plan.film_length(), frame => {
     plan.shown_at(if is_on_twos { plan.on_twos(frame) } else { frame })
   })
