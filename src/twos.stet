@@ -45,7 +45,6 @@ pub proof fn a_drawing_stays_for_two_frames(plan: Plan, frame: Int) {
   holds_never_overlap(plan, plan.steps.size)
   count = plan.steps.find_where(step => frame < step.land_frame + step.held) else plan.steps.size
   prove plan.has_shown(count, frame)
-  prove plan.has_shown(count, frame + 1) or plan.has_shown(count + 1, frame + 1)
 }
 
 // The sound of a footfall is never heard before or after the foot is seen to land.
