@@ -6,7 +6,7 @@ It writes a looping SVG, which plays in a browser, and a list of footfall frames
     stet build -o tmp/footsteps
     tmp/footsteps examples/nursery.json -o tmp/nursery.svg
     tmp/footsteps examples/blocked.json -o tmp/blocked.svg --footfalls tmp/blocked.csv --fps 30
-    tmp/footsteps examples/cradle.json -o tmp/cradle.svg
+    tmp/footsteps examples/cradle.json -o tmp/cradle.svg --twos
 
 The list is printed, unless `--footfalls` names a file. Frames count from 0, at 24 a second unless
 `--fps` gives another rate from 1 to 120. `x` is where the heel lands.
@@ -73,6 +73,21 @@ frames, so the first mark along the floor that's too early is refused, unless it
 The picture has a purple pennant at each mark, with its hold's length, and a checkered flag at the end.
 Where three marks are close together, words may touch. examples/cradle.json is a directed scene.
 
+## Shooting on twos
+With `--twos`, at any frame rate, each drawing stays for two frames: frames 0 and 1 show what frame 0
+does without it, frames 2 and 3 show what frame 2 does, and so on. The figure, its hat and the camera
+all change together. The film keeps its rate and its length, and the list, the messages and the exit
+code are the same.
+
+A foot still lands on its listed frame, so each footfall begins a new drawing. If one is on frame 51,
+the drawing at 50 stays for a single frame, and the pairs go on with 51 and 52. That happens wherever a
+footfall is an odd number of frames after the one before, or after frame 0, except that a step which
+begins with a hold has its odd frame in the hold. A hold can look one frame longer, but never shorter.
+The film's last frame may be single too.
+
+So the jester changes on odd frames for part of some walks. If every footfall in the list is on an even
+frame, which marks with a `frame` can arrange, it changes only on even ones.
+
 ## At a gap
 Standard error says where the figure stopped, and then has a line for each thing in the way.
 
@@ -104,8 +119,8 @@ Proved of the plan, for every room, body and frame rate:
   It has the style of the place where its heel lands.
 - No heel passes the end. Unless the figure stops short of a mark, a heel lands exactly on it, and on
   its frame if it has one.
-- The plan stands still for each hold's length, from the first footfall on its mark, and at no other
-  time is a frame repeated or skipped. Drawing the figure from those frames is only tested.
+- The plan stands still for each hold's length, from the first footfall on its mark. Without `--twos`,
+  no other frame is repeated or skipped. Drawing the figure from those frames is only tested.
 - No series of such steps, missing no mark and not passing the end, goes further than the plan does.
 - There's a gap exactly when the heels fall short of the end or, if there's none, the toes fall short
   of the floor's end. It runs from the toes to the next foothold, or to the floor's end if there's
@@ -114,6 +129,16 @@ Proved of the plan, for every room, body and frame rate:
 - The things found in the way are every spot and the first short tread that begin within a reach of
   the gap's start, and nothing else. Each is found once, in the order above. Turning them into lines,
   and printing and drawing those, is only tested.
+
+Proved of the frames that `--twos` chooses, for every plan:
+- The film has the same rate and length. Each frame shows what it or the one before shows on ones.
+- A foot is in the air on the frame before its footfall, and down on the listed one.
+- No hold is cut short.
+- A drawing stays for two frames, but for the film's last and the single ones described above.
+- If every footfall is on an even frame, only the even frames' drawings are shown.
+
+That every moving part is drawn from those frames, and that the option changes nothing else, is only
+tested.
 
 Proved of the scene, once its JSON is decoded: the spots, the body, the start, the marks and the end
 are the file's. The floor ends with its last section, each section ends at its height, and one without
@@ -128,6 +153,7 @@ stride, and everything after the plan, which is the list, the picture and the ex
 - The floor, the spots, the footprints, the flags and the gap are drawn where they are.
 - Nothing moves during a hold, and a `frame` or a `hold` moves no foothold.
 - A scene with no marks and no end gives what it did before. The gate checks this on two examples.
+  On the cradle, it checks that a directed scene gives what it did before there was `--twos`.
 - Names take turns on their two lines, however the spots are listed, and smaller toys are in front.
 - The lines at a gap are printed, and the first three are drawn in view and clear of the figure.
 - The limbs never stretch, the arms oppose the legs, and the limbs and the head stay in view.
@@ -137,9 +163,10 @@ The tests generate scene files with any body, start and frame rate, and with spo
 cross a stair edge. test/walks.py runs the built command on the examples, the longest room and 300
 random scenes. It reads each saved SVG back frame by frame, and compares it with the list and with a
 plain model of the rules. test/directed.py does the same for 150 scenes with marks, whose figures are
-hurried, slowed and held. test/browser.py goes to each footfall of the nursery and the cradle in
-Chromium, and checks that the listed frame is showing. test/captions.py has it measure the words at a
-gap, for figures of every extreme shape. No other browser has been tried.
+hurried, slowed and held. It runs each again with `--twos`, and compares the two pictures on every
+frame. test/browser.py goes to each footfall of the nursery and the cradle in Chromium, and checks
+that the listed frame is showing. test/captions.py has it measure the words at a gap, for figures of
+every extreme shape. No other browser has been tried.
 
 The drawing isn't proved free of panics. It checks at run time that the animation's numbers are
 finite and its keyframes are in order, and panics if they aren't.
