@@ -43,9 +43,6 @@
 - A hold freezes the camera and the hat too. A hold of 0 is no hold, and its flag shows no length.
 - Marks and an end that lie beyond a gap are flagged too.
 - A gap that a mark causes reads like any other gap, and the mark isn't named.
-- With `--twos`, where a footfall is an odd number of frames after the one before, or after frame 0,
-  the drawing just before it stays for one frame. If that step begins with a hold, the held drawing
-  takes up the odd frame instead. So a hold can look one frame longer, but never shorter.
 - There's no WAV, and frame rates are whole numbers.
 - A sole may touch the side of a spot or a stair edge, though the search prefers to leave some space.
 - The natural stride is 85% of the leg when striding, 62% on tiptoe and 48% when trudging. The style
