@@ -108,52 +108,56 @@ This lists what's near, and no more: it doesn't say which thing, if any, is the 
 In the picture, the gap's mark shows the first three of these lines beneath its reason.
 
 ## What's proved, and what's tested
+Most proofs are about the plan, which says where each foot is on each frame. Turning the plan into the
+list, the picture, the messages and the exit code is only tested.
+
 Proved of the plan, for every room, body and frame rate:
-- Planning never panics, and always ends. It refuses a scene only if some mark has a `frame`.
+- Planning never panics, and always ends. Once a scene has been read, it can only be refused if some
+  mark has a `frame`.
 - No foot lands on a forbidden spot or straddles a stair edge.
 - Left and right strictly alternate, the left goes first, and on every frame at least one is planted.
 - The feet are together on the first frame and on the last.
-- A foot is in the air only during its own step, which swings for at least four frames at any pace.
+- A foot is in the air only during its own step, and lands at least four frames after it lifts.
   Otherwise it's where it last landed, or at the start.
-- Every step is within the body's reach and lift, as measured from the floor and the toys themselves.
-  It has the style of the place where its heel lands.
+- Every step keeps to the limits under `body`, and has the style of the place where its heel lands.
 - No heel passes the end. Unless the figure stops short of a mark, a heel lands exactly on it, and on
   its frame if it has one.
-- The plan stands still for each hold's length, from the first footfall on its mark. Without `--twos`,
-  no other frame is repeated or skipped. Drawing the figure from those frames is only tested.
-- No series of such steps, missing no mark and not passing the end, goes further than the plan does.
+- No other walk that only steps forward, and keeps to these rules, gets further.
+- The figure stands still for each hold's length, from the first footfall on its mark. Without
+  `--twos`, no other frame is repeated or skipped.
 - There's a gap exactly when the heels fall short of the end or, if there's none, the toes fall short
   of the floor's end. It runs from the toes to the next foothold, or to the floor's end if there's
   none. Its reason, such as "too far to step", is true of the step to that foothold, though something
   further on may be the thing to move.
 - The things found in the way are every spot and the first short tread that begin within a reach of
-  the gap's start, and nothing else. Each is found once, in the order above. Turning them into lines,
-  and printing and drawing those, is only tested.
+  the gap's start, and nothing else. Each is found once, in the order given under "At a gap".
 
 Proved of the frames that `--twos` chooses, for every plan:
-- The film has the same rate and length. Each frame shows what it or the one before shows on ones.
+- The film keeps its rate and length. Each frame shows the pose that it, or the frame before, has
+  without the option.
 - A foot is in the air on the frame before its footfall, and down on the listed one.
 - No hold is cut short.
-- A drawing stays for two frames, but for the film's last and the single ones described above.
+- Each drawing stays for two frames, except where "Shooting on twos" says that it's single.
 - If every footfall is on an even frame, only the even frames' drawings are shown.
-
-That every moving part is drawn from those frames, and that the option changes nothing else, is only
-tested.
 
 Proved of the scene, once its JSON is decoded: the spots, the body, the start, the marks and the end
 are the file's. The floor ends with its last section, each section ends at its height, and one without
 `steps` is level.
 
-The rest of reading a scene is only tested: decoding the JSON, spacing a flight's stairs, reading the
-styles, and which files are accepted or refused. So are how long a step takes, how steps share the
-time before a mark, the earliest frame that a refusal gives, that a step is near its style's natural
-stride, and everything after the plan, which is the list, the picture and the exit code:
+Only tested, in reading and planning:
+- Decoding the JSON, spacing a flight's stairs, reading the styles, and which scenes are refused.
+- How long a step takes, how steps share the time before a mark, and the earliest frame in a refusal.
+- That a step is near its style's natural stride, and that a `frame` or a `hold` moves no foothold.
+
+Only tested, in what's written:
 - The shoes are drawn on the listed footholds, land on the listed frames, and don't slide.
 - A shoe never passes through a toy or a stair.
 - The floor, the spots, the footprints, the flags and the gap are drawn where they are.
-- Nothing moves during a hold, and a `frame` or a `hold` moves no foothold.
-- A scene with no marks and no end gives what it did before. The gate checks this on two examples.
-  On the cradle, it checks that a directed scene gives what it did before there was `--twos`.
+- Nothing moves during a hold.
+- With `--twos`, everything that moves changes together, and the list, the messages and the exit code
+  are the same.
+- The nursery and blocked examples give what they did before marks and `end` were added, and the
+  cradle gives what it did before `--twos` was.
 - Names take turns on their two lines, however the spots are listed, and smaller toys are in front.
 - The lines at a gap are printed, and the first three are drawn in view and clear of the figure.
 - The limbs never stretch, the arms oppose the legs, and the limbs and the head stay in view.
