@@ -1,10 +1,7 @@
 # Notes
 
 ## Open questions about the spec
-- With `--twos`, may the pairs move off the even frames? A footfall on an odd frame would be drawn a
-  frame late, against rules 5 and 10. So each footfall begins a drawing, and after an odd one the
-  jester changes on odd frames, while other characters may change on even ones. Going straight back to
-  even frames would take two single drawings at each odd footfall.
+None.
 
 ## Rules that must always hold
 1. No foot lands on a forbidden spot or straddles a stair edge.
@@ -20,9 +17,16 @@
 9. The figure never passes a mark without landing on it, and never passes the end.
 10. Every mark that's reached has its footfall on its frame, if it has one, in the list and the picture.
 11. A `frame` or a `hold` never changes a foothold, and the rules above hold at any pace.
-12. A scene with no marks and no end gives the list and the picture that it did before there were any.
+12. A scene with no marks and no end gives the list and the picture that it did before there were any,
+    except that a gap's words and the view may move for rules 17 and 18.
 13. With `--twos`, the figure and the camera never change on different beats, and no pose is invented.
-14. `--twos` changes only the picture. Without it, the list and the picture are as they were before.
+14. `--twos` changes only the picture. Without it, the list and the picture are as they were before,
+    except that the marks' flags and words, a gap's words and the view may move for rules 16 to 18.
+15. If the figure passes a style's stretch without a footfall in it, the animator is told, and of no
+    other stretch.
+16. One mark never hides its neighbor's hold.
+17. The figure never hides a gap's words, and they're all in view from its last footfall on.
+18. The whole figure is in view on every frame, whatever its body.
 
 ## Other rules that a user would notice
 - The figure starts with its feet together, steps off with the left, and ends with them together.
