@@ -218,3 +218,49 @@ test "a gap that a mark causes reads like any other" with scenarios {
     }
   })
 }
+
+// Checks all that a run prints. The rows have a space between them, and the messages come without
+// "footsteps: ".
+fn expect_run(source: Str, rows: Str, messages: [Str] = [], exit_code: u8 = 0) {
+  scenarios.run(main, autostart: false, files: [("scene", source.bytes)], () => {
+    expect run_command("scene -o svg") == CommandResult {
+      exit_code,
+      stdout: "frame,seconds,foot,style,x,height\n{rows.replace(" ", "\n")}\n",
+      stderr: messages.map(message => "footsteps: {message}\n").join(""),
+    }
+  })
+}
+
+test "a style that's stepped over is reported, and a mark in its stretch cures it" with scenarios {
+  members = `"floor": [{"to": 700}], "forbidden": [{"from": 300, "to": 340}], "styles": [{"from": 275, "style": "sneak"}, {"from": 345, "style": "walk"}]`
+  expect_run(
+    "\{{members}}",
+    "24,1.000,left,stride,67,0 36,1.500,right,stride,134,0 48,2.000,left,stride,201,0 60,2.500,right,stride,268,0 72,3.000,left,stride,348,0 84,3.500,right,stride,414,0 96,4.000,left,stride,480,0 108,4.500,right,stride,546,0 120,5.000,left,stride,611,0 132,5.500,right,stride,676,0 144,6.000,left,stride,676,0",
+    ["no heel lands in the tiptoe from 275 to 345"],
+  )
+  expect_run(
+    "\{{members}, \"marks\": [\{\"at\": 342}]}",
+    "24,1.000,left,stride,68,0 36,1.500,right,stride,136,0 48,2.000,left,stride,204,0 60,2.500,right,stride,271,0 82,3.417,left,tiptoe,342,0 94,3.917,right,stride,409,0 106,4.417,left,stride,476,0 118,4.917,right,stride,543,0 130,5.417,left,stride,610,0 142,5.917,right,stride,676,0 154,6.417,left,stride,676,0",
+  )
+}
+
+test "a skipped style comes after a gap's lines, and one beyond the gap isn't told" with scenarios {
+  expect_run(
+    `{"floor": [{"to": 400}], "forbidden": [{"name": "creaky board", "from": 160, "to": 300}], "styles": [{"from": 110, "style": "walk"}, {"from": 90, "style": "trudge"}, {"from": 200, "style": "sneak"}, {"from": 220, "style": "walk"}]}`,
+    "24,1.000,left,stride,68,0 36,1.500,right,stride,136,0 48,2.000,left,stride,136,0",
+    [
+      "stopped at a gap from 160 to 300: too far to step",
+      "in the way: creaky board from 160 to 300",
+      "no heel lands in the trudge from 90 to 110",
+    ],
+    exit_code: 1,
+  )
+}
+
+test "a heel that lands where a stretch ends isn't in it" with scenarios {
+  expect_run(
+    `{"floor": [{"to": 228}], "styles": [{"from": 70, "style": "sneak"}, {"from": 136, "style": "walk"}], "marks": [{"at": 68}, {"at": 136}]}`,
+    "24,1.000,left,stride,68,0 36,1.500,right,stride,136,0 48,2.000,left,stride,204,0 60,2.500,right,stride,204,0",
+    ["no heel lands in the tiptoe from 70 to 136"],
+  )
+}
