@@ -53,9 +53,12 @@ def check(scene, fps, also_on_twos=False):
     in_the_way = model.in_the_way(gap[0]) if gap else []
     try:
         assert run.returncode == (1 if gap else 0), run.stderr
-        assert f"gap from {gap[0]} to {gap[1]}:" in run.stderr if gap else not run.stderr, run.stderr
-        assert run.stderr.splitlines()[1:] == [f"footsteps: {line}" for line in in_the_way], run.stderr
         rows = list(csv.DictReader(run.stdout.splitlines()))
+        skipped = model.skipped_styles([int(row["x"]) for row in rows])
+        messages = run.stderr.splitlines()
+        if gap:
+            assert f"gap from {gap[0]} to {gap[1]}:" in messages.pop(0), run.stderr
+        assert messages == [f"footsteps: {line}" for line in in_the_way + skipped], run.stderr
         assert check_list(model, fps, rows) == end, "the figure stops short"
         listed = [(int(row["frame"]), row["foot"], int(row["x"])) for row in rows]
         check_drawing(model, ElementTree.parse("walk.svg").getroot(), fps, listed, gap)
@@ -75,6 +78,7 @@ def check(scene, fps, also_on_twos=False):
         "was told of a spot": any(": tread" not in line for line in in_the_way),
         "was told of a tread": any(": tread" in line for line in in_the_way),
         "was told of several things": len(in_the_way) > 1,
+        "was told of a skipped style": skipped,
         "started late": model.start > 0 and rows,
         "crossed overlapping spots": len(set().union(*crossed)) < sum(map(len, crossed)),
         "crossed a spot on an edge": any(len({model.heights[x] for x in s}) > 1 for s in crossed),

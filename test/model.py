@@ -123,3 +123,11 @@ class Model:
                 things.append(f"tread from {x} to {tread_ends[x]}, shorter than the foot of {self.foot}")
                 has_tread = True
         return [f"in the way: {thing}" for thing in things]
+
+    def skipped_styles(self, heels):
+        """The lines for the stretches that are passed over. `heels` has each footfall."""
+        return [
+            f"no heel lands in the {OTHER_NAMES.get(name, name)} from {begin} to {end}"
+            for (begin, name), (end, _) in zip(self.styles, self.styles[1:])
+            if heels and self.start < end <= heels[-1] and not any(begin <= heel < end for heel in heels)
+        ]
