@@ -107,6 +107,20 @@ This lists what's near, and no more: it doesn't say which thing, if any, is the 
 
 In the picture, the gap's mark shows the first three of these lines beneath its reason.
 
+## A skipped style
+A step has the style of the place where its heel lands, so a short stretch can be stepped over whole.
+The walk and the exit code stay as they are, and standard error says so:
+
+    footsteps: no heel lands in the tiptoe from 275 to 345
+
+A mark in the stretch cures it, since a heel has to land there.
+
+- Each entry in `styles` has a stretch, from its `from` to just short of the next one along the floor,
+  even if both have the same style. The last has no end, so it never gets a line.
+- A stretch gets a line if no footfall's `x` is in it, and its end is after the start and no further
+  than the last footfall.
+- The style is named as in the list. The lines are in floor order, after any gap's lines.
+
 ## What's proved, and what's tested
 Most proofs are about the plan, which says where each foot is on each frame. Turning the plan into the
 list, the picture, the messages and the exit code is only tested.
@@ -131,6 +145,7 @@ Proved of the plan, for every room, body and frame rate:
   further on may be the thing to move.
 - The things found in the way are every spot and the first short tread that begin within a reach of
   the gap's start, and nothing else. Each is found once, in the order given under "At a gap".
+- The stretches found to be skipped are just those that "A skipped style" describes, in floor order.
 
 Proved of the frames that `--twos` chooses, for every plan:
 - The film keeps its rate and length. Each frame shows the pose that it, or the frame before, has
@@ -160,6 +175,7 @@ Only tested, in what's written:
   cradle gives what it did before `--twos` was.
 - Names take turns on their two lines, however the spots are listed, and smaller toys are in front.
 - The lines at a gap are printed, and the first three are drawn in view and clear of the figure.
+- A line is printed for each skipped stretch.
 - The limbs never stretch, the arms oppose the legs, and the limbs and the head stay in view.
 - No output overwrites the scene or the other output, even through a link or a redirection.
 

@@ -8,6 +8,7 @@ import ./obstacles { obstacle_lines }
 import ./picture { draw }
 import ./plan { FrameRate, Plan }
 import ./scene { InvalidScene, parse }
+import ./skipped { skipped_style_lines }
 
 // Plans a jester's footsteps across the room that SCENE describes in JSON.
 data Options {
@@ -36,13 +37,16 @@ fn main() -> u8 {
 
   write_results(options, plan) catch e { return report(write_failed, "{e}") }
 
-  gap = plan.gap else return 0
-  io.print_error("footsteps: stopped at a gap from {gap.from} to {gap.to}: {gap.reason.message}")
-
   // These don't go through `report`, which would cut a long name's line short.
-  for line in obstacle_lines(plan.scene, gap) { io.print_error("footsteps: {line}") }
+  for line in gap_lines(plan) + skipped_style_lines(plan) { io.print_error("footsteps: {line}") }
 
-  stopped_at_gap
+  if plan.gap is none { 0 } else { stopped_at_gap }
+}
+
+fn gap_lines(plan: Plan) -> List<Text> {
+  gap = plan.gap else return []
+  ["stopped at a gap from {gap.from} to {gap.to}: {gap.reason.message}"]
+    + obstacle_lines(plan.scene, gap)
 }
 
 data Overwrite { message: Text }

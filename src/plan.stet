@@ -284,6 +284,15 @@ proof fn steps_never_overlap(scene: Scene, steps: [Step], count: Int) {
   if count > 0 { steps_never_overlap(scene, steps, count - 1) }
 }
 
+pub proof fn heels_never_go_back(plan: Plan, count: Int) {
+  require 0 <= count <= plan.steps.size
+  claim every later in 0..count {
+    every earlier in 0..later { plan.steps[earlier].to <= plan.steps[later].to }
+  }
+
+  if count > 0 { heels_never_go_back(plan, count - 1) }
+}
+
 pub proof fn feet_start_together(plan: Plan, foot: Foot) {
   claim plan.placement(foot, 0) is :planted(heel) and heel == plan.scene.start
 }
