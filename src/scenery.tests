@@ -115,3 +115,79 @@ test "each mark and the end are flagged on the floor, with each hold's length" {
 test "a scene that isn't directed has no flags" {
   expect not drawn(level(160)).contains(each(`class="mark"`, `id="end"`))
 }
+
+// A part of a flag, in centimeters, with room for its outline.
+data Patch { left: F64, right: F64, bottom: F64, top: F64 }
+
+fn Patch.meets(self, other: Patch) -> Bool {
+  @left < other.right and other.left < @right and @bottom < other.top and other.bottom < @top
+}
+
+data DrawnFlag { pole: Patch, pennant: Patch, words: Patch? }
+
+fn between(text: Str, opening: Str, closing: Str) -> Str? {
+  (try text.cut_text(opening).1).cut_text(closing).0
+}
+
+fn number_between(text: Str, opening: Str, closing: Str) -> F64 {
+  between(text, opening, closing)?.to_float() else panic("a flag has this number")
+}
+
+fn DrawnFlag.read(line: Str) -> DrawnFlag {
+  at = between(line, "translate(", ") scale") else panic("a flag has a place")
+  [x, y] = at.words().filter_map(word => word.to_float()) else panic("a place has two numbers")
+  scale = number_between(line, "scale(", ")")
+  top = -number_between(line, "M0 0V", "l17 5.5")
+  words = between(line, `">hold `, "<").map(digits => {
+    left = number_between(line, `<text x="`, `"`)
+    base = -number_between(line, `" y="`, `"`)
+    right = left + 23.0 + 5.8 * F64(digits.size)  // as in DejaVu Serif, which is very wide
+    Patch { left: left - 1.5, right: right + 1.5, bottom: base - 3.5, top: base + 9.5 }
+  })
+
+  pole = Patch { left: -0.6, right: 0.6, bottom: 0.0, top }
+  pennant = Patch { left: -0.6, right: 17.6, bottom: top - 11.6, top: top + 0.6 }
+  DrawnFlag {
+    pole: pole.placed(x, -y, scale),
+    pennant: pennant.placed(x, -y, scale),
+    words: words.map(patch => patch.placed(x, -y, scale)),
+  }
+}
+
+fn Patch.placed(self, x: F64, height: F64, scale: F64) -> Patch {
+  Patch {
+    left: x + @left * scale,
+    right: x + @right * scale,
+    bottom: height + @bottom * scale,
+    top: height + @top * scale,
+  }
+}
+
+fn flags_in(source: Str) -> List<DrawnFlag> {
+  lines = drawn(parse(source)).lines().filter(line => line.contains(`class="mark"`))
+  lines.map(line => DrawnFlag.read(line))
+}
+
+fn DrawnFlag.hides(self, other: DrawnFlag) -> Bool {
+  words = other.words else return false
+  @pennant.meets(words) or (@words is some(own) and own.meets(words))
+}
+
+fn DrawnFlag.crosses(self, other: DrawnFlag) -> Bool {
+  other.words is some(words) and @pole.meets(words)
+}
+
+fn are_apart(a: DrawnFlag, b: DrawnFlag) -> Bool {
+  not (a.hides(b) or b.hides(a) or a.crosses(b) or b.crosses(a))
+}
+
+test "a hold on the stairs is clear of the next mark, going down or up" {
+  flags = flags_in(
+    each(
+      `{"floor": [{"to": 100, "height": 60}, {"to": 220, "steps": 4}, {"to": 400}], "marks": [{"at": 100, "hold": 12}, {"at": 135}]}`,
+      `{"floor": [{"to": 200}, {"to": 320, "height": 60, "steps": 4}, {"to": 500, "height": 60}], "marks": [{"at": 68}, {"at": 200, "hold": 12}, {"at": 235, "hold": 120}]}`,
+    )
+  )
+  [.., held, next] = flags else panic("there are two marks or more")
+  expect held.words is not none and are_apart(held, next)
+}
