@@ -1,3 +1,4 @@
+import ./body { Part }
 import ./samples { level }
 import ./scene { parse }
 
@@ -190,4 +191,55 @@ test "a hold on the stairs is clear of the next mark, going down or up" {
   )
   [.., held, next] = flags else panic("there are two marks or more")
   expect held.words is not none and are_apart(held, next)
+}
+
+type Run = Int where 1 <= it <= 90
+type Rise = Int where -70 <= it <= 70
+type Hold = Int where 1 <= it <= 9999
+
+// A mark that's this far beyond the one before, and on a stair if it has a rise.
+data Stop { run: Run, rise: Rise?, hold: Hold? }
+type Stops = List<Stop> where it.size <= 10
+
+fn flags_at(stops: [Stop], leg: Part = 80) -> List<DrawnFlag> {
+  foot = 5
+  var floor = List<Text>(), marks = List<Text>(), at = 10, height = 0
+  for stop in stops {
+    at += stop.run
+    if stop.rise is some(rise) {
+      at += foot
+      floor.push("\{\"to\": {at}, \"height\": {height}}")
+      height += rise
+    }
+
+    marks.push("\{\"at\": {at}, \"hold\": {stop.hold else 0}}")
+  }
+
+  floor.push("\{\"to\": {at + foot}, \"height\": {height}}")
+  flags_in(
+    "\{\"floor\": [{floor.join(", ")}], \"marks\": [{marks.join(", ")}], \"body\": \{\"leg\": {leg}, \"foot\": {foot}}}"
+  )
+}
+
+test "no mark hides its neighbor's hold, however many are close" (stops: Stops, leg: Part) {
+  flags = flags_at(stops, leg)
+  for i in 1..flags.size {
+    expect not flags[i].hides(flags[i - 1]) and not flags[i - 1].hides(flags[i])
+  }
+}
+
+test "of two close marks, not even a pole is in the other's words" (a: Stop, b: Stop, leg: Part) {
+  for earlier in 0..2 {
+    others = List.filled(earlier, Stop { run: 1, rise: none, hold: none })
+    flags = flags_at(others + [a, b], leg)
+    expect are_apart(flags[earlier], flags[earlier + 1])
+  }
+}
+
+test "on a long flight of holds, none is hidden, and no pole grows past the jester's chest" {
+  flags = flags_at(List.filled(30, Stop { run: 30, rise: each(-70..=70), hold: 12 }))
+  for i, flag in flags {
+    expect flag.pole.top - flag.pole.bottom <= 110.0
+    if flags.get(i + 1) is some(next) { expect not flag.hides(next) and not next.hides(flag) }
+  }
 }
