@@ -45,6 +45,8 @@ None.
   frame for the pause and four for the swing.
 - However slow a swing is, the foot stays a hair above the floor until its listed frame.
 - A hold freezes the camera and the hat too. A hold of 0 is no hold, and its flag shows no length.
+- The marks' poles take turns at two heights. One that's in the way of the hold before it is short, and
+  if that isn't enough, the earlier pole grows to lift its words over it, but not past about hip height.
 - Marks and an end that lie beyond a gap are flagged too.
 - A gap that a mark causes reads like any other gap, and the mark isn't named.
 - There's no WAV, and frame rates are whole numbers.

@@ -71,7 +71,9 @@ frames, so the first mark along the floor that's too early is refused, unless it
     footsteps: scene.json: marks[0]: frame 53 is too early, and the earliest is 54
 
 The picture has a purple pennant at each mark, with its hold's length, and a checkered flag at the end.
-Where three marks are close together, words may touch. examples/cradle.json is a directed scene.
+However close two marks are, and at whatever heights, each hold's words are clear of the other's
+pennant and words. Where three or more are close together, words may still touch a pole, or the flag
+of a mark that isn't their neighbor. examples/cradle.json is a directed scene.
 
 ## Shooting on twos
 With `--twos`, at any frame rate, each drawing stays for two frames: frames 0 and 1 show what frame 0
@@ -168,6 +170,7 @@ Only tested, in what's written:
 - The shoes are drawn on the listed footholds, land on the listed frames, and don't slide.
 - A shoe never passes through a toy or a stair.
 - The floor, the spots, the footprints, the flags and the gap are drawn where they are.
+- No mark hides its neighbor's hold.
 - Nothing moves during a hold.
 - With `--twos`, everything that moves changes together, and the list, the messages and the exit code
   are the same.

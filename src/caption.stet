@@ -43,7 +43,7 @@ fn past_the_toes(body: Body) -> F64 {
 }
 
 // The viewer chooses the font, so this is a generous guess.
-fn width_in_ems(text: Str) -> F64 {
+pub fn width_in_ems(text: Str) -> F64 {
   wide = text.char_list().count(c => c is 'A'..='Z' | 'm' | 'w' or Int(c) > 127)
   F64(wide) + F64(text.char_count() - wide) * 0.55
 }

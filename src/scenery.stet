@@ -1,6 +1,7 @@
 // Draws what stands still: the room, its clutter, and the marks that show the plan.
 import markup
 import ./caption { Caption }
+import ./flags { hold_font_size, hold_indent, hold_words, pole_heights }
 import ./gap { Gap }
 import ./marks { Mark }
 import ./plan { Plan, Step }
@@ -24,7 +25,7 @@ pub fn draw_scenery(plan: Plan, margin: Int) -> Html {
   for step in plan.steps { parts.push(footprint(scene, step)) }
 
   if scene.end is some(end) { parts.push(end_flag(scene, end)) }
-  for turn, mark in scene.marks { parts.push(mark_flag(scene, mark, turn)) }
+  for i, height in pole_heights(scene) { parts.push(mark_flag(scene, scene.marks[i], height)) }
 
   if plan.gap is some(gap) { parts.push(mark_gap(scene, gap)) }
 
@@ -149,15 +150,14 @@ fn footprint(scene: Scene, step: Step) -> Html {
     """
 }
 
-// A pennant where the heel belongs, and the hold's length, far enough along to be clear of the
-// frozen leg. The poles take turns at two heights, so that neighbors' words don't run together.
-fn mark_flag(scene: Scene, mark: Mark, turn: Int) -> Html {
-  top = -26 - turn % 2 * 14
+// A pennant where the heel belongs, and the hold's length.
+fn mark_flag(scene: Scene, mark: Mark, pole_height: Int) -> Html {
+  top = -pole_height
   label: Html = if mark.hold == 0 {
     ""
   } else {
     """
-      <text x="24" y="{top + 9}" font-size="9" text-anchor="start" stroke="#faf1de" stroke-width="3" paint-order="stroke">hold {mark.hold}</text>
+      <text x="{hold_indent}" y="{top + 9}" font-size="{hold_font_size}" text-anchor="start" stroke="#faf1de" stroke-width="3" paint-order="stroke">{hold_words(mark)}</text>
       """
   }
 
