@@ -2,10 +2,9 @@
 """Has Chromium measure the words at a gap, which have to be in view and clear of the figure."""
 import itertools
 import json
-import os
-import subprocess
 from pathlib import Path
 
+from checks import run_program
 from chromium import evaluate
 from model import DEFAULT_BODY
 
@@ -18,7 +17,7 @@ function run() {
     const frames = svg.querySelector("[values]").getAttribute("values").split(";").length;
     svg.pauseAnimations();
     for (let frame = 0; frame < frames; frame++) {
-      svg.setCurrentTime(frame / fps);
+      svg.setCurrentTime(frame / films[index].fps);
       const front = Math.max(...parts.map(part => {
         const halfStroke = part.getAttribute("stroke-width") / 2 * svg.getCTM().a;
         return part.getBoundingClientRect().right + halfStroke;
@@ -27,7 +26,7 @@ function run() {
     }
 
     const view = svg.getBoundingClientRect();
-    if (texts.length != 5) faults.push([index, "missing"]);
+    if (texts.length != films[index].texts) faults.push([index, "missing"]);
     for (const box of texts.map(text => text.getBoundingClientRect())) {
       if (box.right > view.right || box.top < view.top) faults.push([index, "out of view"]);
     }
@@ -57,12 +56,21 @@ cases = list(itertools.product(bodies, ("stride", "trudge", "tiptoe"), (520, 900
 scenes = [blocked_at_the_end(body, style, NAMES[i // 6 % 3], length) for i, (body, style, length) in enumerate(cases)]
 scenes += [blocked_at_the_end(DEFAULT_BODY, "stride", name, length) for name in NAMES for length in (100, 400, 2000)]
 
-pictures = []
-for scene in scenes:
-    Path("scene.json").write_text(json.dumps(scene))
-    command = [os.environ["PROGRAM"], "scene.json", "-o", "walk.svg", "--fps", str(FPS)]
-    assert subprocess.run(command, capture_output=True).returncode == 1
-    pictures.append(Path("walk.svg").read_text())
 
-faults = evaluate(f"const fps = {FPS};{MEASURE}", "".join(pictures))
-assert not faults, f"the words are {faults[0][1]} in {json.dumps(scenes[faults[0][0]])}"
+# At a bare wall, this hat once covered the reason.
+BIG_HAT = {
+    "floor": [{"to": 200}, {"to": 400, "height": 60}],
+    "body": {"head": 60},
+    "styles": [{"from": 0, "style": "trudge"}],
+}
+runs = [(BIG_HAT, 24)] + [(scene, FPS) for scene in scenes]
+
+pictures, films = [], []
+for scene, fps in runs:
+    run = run_program(scene, fps)
+    assert run.returncode == 1, run
+    pictures.append(Path("walk.svg").read_text())
+    films.append({"fps": fps, "texts": 5 if "forbidden" in scene else 2})
+
+faults = evaluate(f"const films = {json.dumps(films)};{MEASURE}", "".join(pictures))
+assert not faults, f"the words are {faults[0][1]} in {json.dumps(runs[faults[0][0]])}"
