@@ -238,12 +238,13 @@ def check_gap(model, svg, gap):
     [shift] = joints(svg, "camera")[-1]
     assert 0 < x + shift.real < width and 0 < y - shift.imag < height, "the mark is out of view"
 
-    _, reason, *lines = mark.iter(SVG + "text")
+    heading, reason, *lines = mark.iter(SVG + "text")
     assert [line.text for line in lines] == model.in_the_way(gap[0])[:3], "the mark lists the wrong things"
     limbs = [joints(svg, f"{side}-{limb}") for side in SIDES for limb in ("leg", "arm")]
     for above, line in zip([reason] + lines, lines):
         assert float(line.get("y")) - float(line.get("font-size")) > float(above.get("y")), "lines overlap"
-        front = max(joint.real for limb in limbs for frame in limb for joint in frame)
+    front = max(joint.real for limb in limbs for frame in limb for joint in frame)
+    for line in [heading, reason] + lines:
         assert x + float(line.get("x")) * scale > front, "a limb covers a line"
 
 
