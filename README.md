@@ -107,7 +107,8 @@ This lists what's near, and no more: it doesn't say which thing, if any, is the 
   to the next edge, or to the floor's end.
 - The lines are in order of where things begin. At a tie, spots come first, in the scene's order.
 
-In the picture, the gap's mark shows the first three of these lines beneath its reason.
+In the picture, the gap's mark shows the first three of these lines beneath its reason. All of its
+words are clear of the figure, and in view once it has stopped.
 
 ## A skipped style
 A step has the style of the place where its heel lands, so a short stretch can be stepped over whole.
@@ -177,7 +178,8 @@ Only tested, in what's written:
 - The nursery and blocked examples give what they did before marks and `end` were added, and the
   cradle gives what it did before `--twos` was.
 - Names take turns on their two lines, however the spots are listed, and smaller toys are in front.
-- The lines at a gap are printed, and the first three are drawn in view and clear of the figure.
+- The lines at a gap are printed, and the first three are drawn. Every word at the gap's mark is clear
+  of the figure on every frame, and in view from the last footfall on.
 - A line is printed for each skipped stretch.
 - The limbs never stretch, the arms oppose the legs, and the limbs and the head stay in view.
 - No output overwrites the scene or the other output, even through a link or a redirection.
@@ -189,7 +191,8 @@ plain model of the rules. test/directed.py does the same for 150 scenes with mar
 hurried, slowed and held. It runs each again with `--twos`, and compares the two pictures on every
 frame. test/browser.py goes to each footfall of the nursery and the cradle in Chromium, and checks
 that the listed frame is showing. test/captions.py has it measure the words at a gap, for figures of
-every extreme shape. No other browser has been tried.
+every extreme shape. No other browser has been tried. The viewer chooses the font, so the room for
+words is a generous guess, which a long name in unusually wide letters could still overrun.
 
 The drawing isn't proved free of panics. It checks at run time that the animation's numbers are
 finite and its keyframes are in order, and panics if they aren't.

@@ -7,31 +7,36 @@ import ./scene { Scene }
 
 pub data Line { text: Text, font_size: F64 }
 
-// The words begin `indent` past the toes. `lines` go beneath the reason, and end by `end`.
-pub data Caption { indent: F64, lines: List<Line> = [], end: F64 = 0.0 }
+fn Line.width(self) -> F64 { width_in_ems(@text) * @font_size }
+
+// The words begin `indent` past the toes, and all end by `end`. `lines` go beneath the reason.
+pub data Caption { heading: Line, reason: Line, lines: List<Line>, indent: F64, end: F64 }
 
 const max_lines = 3
 const usual_indent = 48.0
 const usual_font_size = 10.0
 const view_past_heel = 486.0  // what the camera shows ahead of a figure that it's following
+const camera_lag = 0.2        // how far it can still be behind at the last footfall, in legs
 const margin = 10.0
 
 pub fn Caption.of(scene: Scene, gap: Gap) -> Caption {
-  texts = obstacle_lines(scene, gap)
-  if texts.is_empty() { return Caption { indent: usual_indent } }
+  size = if gap.to > gap.from { "gap of {gap.to - gap.from} cm" } else { "gap" }
+  heading = Line { text: size, font_size: 15.0 }
+  reason = Line { text: gap.reason.message, font_size: 12.0 }
 
   body = scene.body
   indent = max(past_the_toes(body) / body.trim_scale(), usual_indent)
-  space = view_past_heel - F64(body.foot) / body.trim_scale() - indent - margin
-  var lines = List<Line>(), width = 0.0
-  for text in texts.first_items(max_lines) {
-    ems = width_in_ems(text)
-    font_size = min(space / ems, usual_font_size)
-    width = max(width, ems * font_size)
-    lines.push(Line { text, font_size })
+  view_past_toes =
+    view_past_heel - (F64(body.foot) + F64(body.leg) * camera_lag) / body.trim_scale()
+  space = view_past_toes - indent - margin
+  var lines = List<Line>(), width = max(heading.width(), reason.width())
+  for text in obstacle_lines(scene, gap).first_items(max_lines) {
+    line = Line { text, font_size: min(space / width_in_ems(text), usual_font_size) }
+    width = max(width, line.width())
+    lines.push(line)
   }
 
-  Caption { indent, lines, end: indent + width + margin }
+  Caption { heading, reason, lines, indent, end: indent + width + margin }
 }
 
 // No part of the figure gets this many centimeters past its last foothold, even as it stoops or
@@ -43,7 +48,9 @@ fn past_the_toes(body: Body) -> F64 {
 }
 
 // The viewer chooses the font, so this is a generous guess.
-pub fn width_in_ems(text: Str) -> F64 {
-  wide = text.char_list().count(c => c is 'A'..='Z' | 'm' | 'w' or Int(c) > 127)
-  F64(wide) + F64(text.char_count() - wide) * 0.55
+pub fn width_in_ems(text: Str) -> F64 { F64(text.char_list().sum(percent_of_an_em)) / 100.0 }
+
+fn percent_of_an_em(c: Char) -> Int {
+  if Int(c) is 0x2190..=0x2bff or Int(c) >= 0x1f000 { return 130 }  // symbols and emoji
+  if c is 'A'..='Z' | 'm' | 'w' | '@' | '%' | '&' or Int(c) > 127 { 100 } else { 55 }
 }

@@ -182,7 +182,6 @@ fn end_flag(scene: Scene, end: Int) -> Html {
 // A red band from the toes to the next foothold. It's wide enough to see even at a sheer wall.
 fn mark_gap(scene: Scene, gap: Gap) -> Html {
   width = number(max(F64(gap.to - gap.from) / scene.body.trim_scale(), 6.0))
-  size = if gap.to > gap.from { "gap of {gap.to - gap.from} cm" } else { "gap" }
   caption = Caption.of(scene, gap)
   x = number(caption.indent)
 
@@ -200,8 +199,8 @@ fn mark_gap(scene: Scene, gap: Gap) -> Html {
     <g id="gap" transform="{trim_at(scene, F64(gap.from), scene.room.ground[gap.from - 1])}" fill="#d3202f">
     <rect y="-120" width="{width}" height="128" fill-opacity=".16" stroke="#d3202f" stroke-width="1.5" stroke-dasharray="6 4"/>
     <g text-anchor="start" stroke="#faf1de" stroke-width="3" paint-order="stroke">
-    <text x="{x}" y="{reason_y - 14}" font-size="15" font-weight="bold">{size}</text>
-    <text x="{x}" y="{reason_y}" font-size="12">{gap.reason.message}</text>
+    <text x="{x}" y="{reason_y - 14}" font-size="{number(caption.heading.font_size)}" font-weight="bold">{caption.heading.text}</text>
+    <text x="{x}" y="{reason_y}" font-size="{number(caption.reason.font_size)}">{caption.reason.text}</text>
     {lines}</g>
     </g>
 
