@@ -15,6 +15,8 @@ fn keeps_the_figure_in_view(plan: Plan) -> Bool {
     crown = pose.neck.moved(0.0, F64(plan.scene.body.head))
     points = [
       crown,
+      pose.left_leg.knee,
+      pose.right_leg.knee,
       pose.left_leg.shoe.ball,
       pose.right_leg.shoe.ball,
       pose.left_arm.hand,
@@ -102,4 +104,14 @@ test "long legs stay in view on steep stairs, where the pace changes suddenly" {
     }
     """)
   expect keeps_the_figure_in_view(Plan(scene, 120))
+}
+
+test "a long leg's knee stays in view at the far wall, going up or down" {
+  scene = parse(
+    each(
+      `{"floor": [{"to": 3000}, {"to": 3010, "height": 500, "steps": 2}], "body": {"leg": 500, "foot": 5, "torso": 5, "arm": 5, "head": 5}, "styles": [{"from": 0, "style": "sneak"}]}`,
+      `{"floor": [{"to": 2652}, {"to": 2663, "height": -208}], "body": {"leg": 442, "foot": 7, "torso": 13, "arm": 13, "head": 7}, "styles": [{"from": 0, "style": "sneak"}]}`,
+    )
+  )
+  expect keeps_the_figure_in_view(Plan(scene, 24))
 }
