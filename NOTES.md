@@ -69,7 +69,8 @@ None.
 - In a gap's lines, each line break or other control character in a name is shown as U+FFFD.
 - The picture shows the room's whole length if it fits, and otherwise pans to follow the figure. It
   always follows it up and down stairs, so a lower floor can go out of view. It takes in more wall or
-  floor for a figure that needs it. The words at a gap's mark count as part of the room's length.
+  floor for a figure that needs it, and on steep stairs it rises or dips with a hat or a foot that
+  would leave it. The words at a gap's mark count as part of the room's length.
 - A line at a gap's mark that would run out of view is set in smaller type, and isn't cut short.
 - An output is refused if it leads to the scene or the other output, by any name. A printed list
   counts, so `-o /dev/stdout` needs `--footfalls`. A terminal or /dev/null can take both.

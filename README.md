@@ -181,7 +181,7 @@ Only tested, in what's written:
 - The lines at a gap are printed, and the first three are drawn. Every word at the gap's mark is clear
   of the figure on every frame, and in view from the last footfall on.
 - A line is printed for each skipped stretch.
-- The limbs never stretch, the arms oppose the legs, and the limbs and the head stay in view.
+- The limbs never stretch, the arms oppose the legs, and the whole figure is in view on every frame.
 - No output overwrites the scene or the other output, even through a link or a redirection.
 
 The tests generate scene files with any body, start and frame rate, and with spots that overlap or
@@ -189,10 +189,11 @@ cross a stair edge. test/walks.py runs the built command on the examples, the lo
 random scenes. It reads each saved SVG back frame by frame, and compares it with the list and with a
 plain model of the rules. test/directed.py does the same for 150 scenes with marks, whose figures are
 hurried, slowed and held. It runs each again with `--twos`, and compares the two pictures on every
-frame. test/browser.py goes to each footfall of the nursery and the cradle in Chromium, and checks
-that the listed frame is showing. test/captions.py has it measure the words at a gap, for figures of
-every extreme shape. No other browser has been tried. The viewer chooses the font, so the room for
-words is a generous guess, which a long name in unusually wide letters could still overrun.
+frame. test/in_view.py traces every shape of the jester, for odd bodies on steep stairs, and checks
+that it's in view. test/browser.py goes to each footfall of the nursery and the cradle in Chromium,
+and checks that the listed frame is showing. test/captions.py has it measure the words at a gap, for
+figures of every extreme shape. No other browser has been tried. The viewer chooses the font, so the
+room for words is a generous guess, which a long name in unusually wide letters could still overrun.
 
 The drawing isn't proved free of panics. It checks at run time that the animation's numbers are
 finite and its keyframes are in order, and panics if they aren't.

@@ -3,7 +3,9 @@
 import ./body { Body }
 import ./caption { Caption }
 import ./geometry { Point }
+import ./jester { jester_bounds }
 import ./plan { Plan, to_frames }
+import ./pose { Pose }
 import ./rhythm { at_usual_pace }
 import ./track { Track, smoothed }
 
@@ -13,16 +15,25 @@ pub data Camera { width: F64, height: F64, corners: List<Point> }
 pub const picture_width = 1200
 pub const picture_height = 540
 
-pub fn Camera.following(plan: Plan) -> Camera {
+const least_space = 0.02  // between the figure and the edge of the view, in statures
+
+pub fn Camera.following(plan: Plan, poses: [Pose]) -> Camera {
   scene = plan.scene
   stature = F64(scene.body.stature())
   height = stature * 1.8
   width = height * F64(picture_width) / F64(picture_height)
 
-  // The wall shows on both sides of the room, and there's more where a gap's caption may need it.
+  figures = poses.map(pose => jester_bounds(scene.body, pose).grown(stature * least_space))
+
+  // The wall shows on both sides of the room, and there's more where the figure or a gap's caption
+  // needs it.
   wall = max(stature * 0.4, overhang(scene.body))
-  left_end = -wall
-  var right_end = F64(scene.room.length()) + wall
+  var left_end = -wall, right_end = F64(scene.room.length()) + wall
+  for figure in figures {
+    left_end = min(left_end, figure.left)
+    right_end = max(right_end, figure.right)
+  }
+
   if plan.gap is some(gap) {
     caption_end = F64(gap.from) + Caption.of(scene, gap).end * scene.body.trim_scale()
     right_end = max(right_end, max(F64(scene.room.length()) + stature * 0.9, caption_end))
@@ -42,7 +53,8 @@ pub fn Camera.following(plan: Plan) -> Camera {
     } else {
       (xs[frame] - width * 0.36).clamp(left_end, left_end + slack)
     },
-    y: floors[frame] + headroom,
+    // On steep stairs the glide can leave a hat or a foot behind, so the view gives way to it.
+    y: (floors[frame] + headroom).clamp(figures[frame].top, figures[frame].bottom + height),
   })
 
   Camera { width, height, corners }

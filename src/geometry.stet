@@ -24,6 +24,24 @@ pub fn Point.hanging(self, length: F64, degrees: F64) -> Point {
   @moved_turned(0.0, -length, -degrees)
 }
 
+// An upright rectangle around something.
+pub data Bounds { left: F64, right: F64, bottom: F64, top: F64 }
+
+pub fn Bounds.at(point: Point) -> Bounds {
+  Bounds { left: point.x, right: point.x, bottom: point.y, top: point.y }
+}
+
+pub fn Bounds.grown(self, by: F64) -> Bounds {
+  Bounds { left: @left - by, right: @right + by, bottom: @bottom - by, top: @top + by }
+}
+
+pub fn Bounds.include(edit self, center: Point, radius: F64) {
+  @left = min(@left, center.x - radius)
+  @right = max(@right, center.x + radius)
+  @bottom = min(@bottom, center.y - radius)
+  @top = max(@top, center.y + radius)
+}
+
 pub fn mix(from: F64, to: F64, share: F64) -> F64 { from + (to - from) * share }
 
 // Goes from 0 to 1 as `share` does, but starts and ends at rest.

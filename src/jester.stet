@@ -3,8 +3,9 @@
 import markup
 import ./body { Body }
 import ./feet { ankle_height }
-import ./plan { Foot, Plan, to_frames }
-import ./pose { Pose, animate }
+import ./geometry { Bounds, Point }
+import ./plan { Foot, to_frames }
+import ./pose { Pose }
 import ./svg { Film, number }
 
 const torso_art: Html = """
@@ -50,6 +51,83 @@ const toe_art: Html = """
   <path d="M-1 0Q10 1 7.8-8.5Q5-3.5-1-4.8z"/><circle cx="6.3" cy="-9" r="1.9" fill="#f0b014"/>
   """
 
+// Each part's art lies within the smallest convex shape around its discs. Here y points up.
+data Disc { x: F64, y: F64, radius: F64 = 0.0 }
+
+const torso_discs = [Disc { x: 0.0, y: -2.0, radius: 20.0 }, Disc { x: 0.0, y: 41.0, radius: 19.0 }]
+
+// There's one about the root of each of the hat's points, so that it can flop any way.
+const head_discs = [
+  Disc { x: -7.0, y: 24.0, radius: 31.0 },
+  Disc { x: -1.0, y: 27.0, radius: 34.0 },
+  Disc { x: 6.0, y: 27.0, radius: 30.0 },
+]
+
+const heel_discs = corners(-16.0, 2.0, 14.0)
+const toe_discs = corners(-1.0, 9.0, 11.0)
+
+fn corners(left: F64, right: F64, top: F64) -> [Disc; 4] {
+  [
+    Disc { x: left, y: 0.0 },
+    Disc { x: left, y: top },
+    Disc { x: right, y: top },
+    Disc { x: right, y: 0.0 },
+  ]
+}
+
+// How much a part's art is stretched, to fit the real body.
+data Scale { across: F64, up: F64 }
+
+fn Scale.even(size: Int, usual: Int) -> Scale {
+  Scale { across: F64(size) / F64(usual), up: F64(size) / F64(usual) }
+}
+
+fn torso_scale(body: Body) -> Scale { Scale.even(body.torso, Body {}.torso) }
+
+fn head_scale(body: Body) -> Scale { Scale.even(body.head, Body {}.head) }
+
+fn shoe_scale(body: Body) -> Scale {
+  Scale {
+    across: F64(body.foot) / F64(Body {}.foot),
+    up: ankle_height(body) / ankle_height(Body {}),
+  }
+}
+
+fn sleeve_width(body: Body) -> F64 { F64(body.arm + body.torso) * 0.062 }
+
+fn glove_radius(body: Body) -> F64 { sleeve_width(body) * 0.72 }
+
+// All that's drawn of the jester in this pose is inside these bounds.
+pub fn jester_bounds(body: Body, pose: Pose) -> Bounds {
+  var bounds = Bounds.at(pose.hip)
+  include_part(edit bounds, pose.hip, pose.lean, torso_scale(body), torso_discs)
+  include_part(edit bounds, pose.neck, pose.nod, head_scale(body), head_discs)
+  for limb in [pose.left_leg, pose.right_leg] {
+    for joint in [pose.hip, limb.knee, limb.ankle] {
+      bounds.include(joint, ankle_height(body) / 2.0)
+    }
+
+    shoe = limb.shoe
+    include_part(edit bounds, shoe.ball, shoe.pitch, shoe_scale(body), heel_discs)
+    include_part(edit bounds, shoe.ball, min(shoe.pitch, 0.0), shoe_scale(body), toe_discs)
+  }
+
+  for limb in [pose.left_arm, pose.right_arm] {
+    for joint in [pose.shoulder, limb.elbow, limb.hand] {
+      bounds.include(joint, glove_radius(body))
+    }
+  }
+
+  bounds
+}
+
+fn include_part(edit bounds: Bounds, pivot: Point, degrees: F64, scale: Scale, discs: [Disc]) {
+  for disc in discs {
+    center = pivot.moved_turned(disc.x * scale.across, disc.y * scale.up, degrees)
+    bounds.include(center, disc.radius * max(scale.across, scale.up))
+  }
+}
+
 // The jester faces right, so its left side is the far one, and is in shade.
 data Motley { hose: Text, sleeve: Text, shoe: Text, glove: Text }
 
@@ -58,9 +136,7 @@ table motley(side: Foot) -> Motley {
   :right => Motley { hose: "#c22f3e", sleeve: "#2bb0bd", shoe: "#8e2230", glove: "#f6c9a2" }
 }
 
-pub fn draw_jester(plan: Plan, film: Film) -> Html {
-  poses = animate(plan)
-  body = plan.scene.body
+pub fn draw_jester(film: Film, body: Body, poses: [Pose]) -> Html {
   parts = Html.join([
     arm(film, body, poses, :left),
     leg(film, body, poses, :left),
@@ -73,8 +149,8 @@ pub fn draw_jester(plan: Plan, film: Film) -> Html {
   "<g id=\"jester\" stroke-linecap=\"round\" stroke-linejoin=\"round\">{parts}</g>\n"
 }
 
-fn scaled(across: F64, up: F64, art: Html) -> Html {
-  "<g transform=\"scale({across.to_fixed(4)} {up.to_fixed(4)})\">{art}</g>"
+fn scaled(scale: Scale, art: Html) -> Html {
+  "<g transform=\"scale({scale.across.to_fixed(4)} {scale.up.to_fixed(4)})\">{art}</g>"
 }
 
 fn leg(film: Film, body: Body, poses: [Pose], side: Foot) -> Html {
@@ -87,14 +163,11 @@ fn leg(film: Film, body: Body, poses: [Pose], side: Foot) -> Html {
     frame => [poses[frame].hip, legs[frame].knee, legs[frame].ankle],
   )
 
-  length = F64(body.foot) / F64(Body {}.foot)
-  height = ankle_height(body) / ankle_height(Body {})
-
   // A scuffing foot can be just 0.01 mm up on the frame before it lands. With the usual rounding,
   // it would touch down early, and slide.
   fine = Film { ..film, places: 4 }
-  heel = fine.turned(frame => legs[frame].shoe.pitch, scaled(length, height, heel_art))
-  toe = fine.turned(frame => min(legs[frame].shoe.pitch, 0.0), scaled(length, height, toe_art))
+  heel = fine.turned(frame => legs[frame].shoe.pitch, scaled(shoe_scale(body), heel_art))
+  toe = fine.turned(frame => min(legs[frame].shoe.pitch, 0.0), scaled(shoe_scale(body), toe_art))
   shoe = fine.moved(frame => legs[frame].shoe.ball, Html.join([heel, toe]))
   "{hose}<g id=\"{side.name}-shoe\" fill=\"{colors.shoe}\">{shoe}</g>\n"
 }
@@ -102,23 +175,21 @@ fn leg(film: Film, body: Body, poses: [Pose], side: Foot) -> Html {
 fn arm(film: Film, body: Body, poses: [Pose], side: Foot) -> Html {
   arms = poses.map(pose => if side is :left { pose.left_arm } else { pose.right_arm })
   colors = motley(side)
-  width = F64(body.arm + body.torso) * 0.062
   sleeve = film.line(
     if side is :left { "left-arm" } else { "right-arm" },
     colors.sleeve,
-    width,
+    sleeve_width(body),
     frame => [poses[frame].shoulder, arms[frame].elbow, arms[frame].hand],
   )
 
-  glove: Html = "<circle r=\"{number(width * 0.72)}\" fill=\"{colors.glove}\"/>"
+  glove: Html = "<circle r=\"{number(glove_radius(body))}\" fill=\"{colors.glove}\"/>"
   Html.join([sleeve, film.moved(frame => arms[frame].hand, glove)])
 }
 
 fn on_torso(film: Film, body: Body, poses: [Pose], art: Html) -> Html {
-  size = F64(body.torso) / F64(Body {}.torso)
   film.moved(
     frame => poses[frame].hip,
-    film.turned(frame => poses[frame].lean, scaled(size, size, art)),
+    film.turned(frame => poses[frame].lean, scaled(torso_scale(body), art)),
   )
 }
 
@@ -133,10 +204,9 @@ fn head(film: Film, body: Body, poses: [Pose]) -> Html {
     <g transform="translate(6 -27)">{front}</g>{cap_art}
     """
 
-  size = F64(body.head) / F64(Body {}.head)
   film.moved(
     frame => poses[frame].neck,
-    film.turned(frame => poses[frame].nod, scaled(size, size, art)),
+    film.turned(frame => poses[frame].nod, scaled(head_scale(body), art)),
   )
 }
 
