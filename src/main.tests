@@ -264,3 +264,24 @@ test "a heel that lands where a stretch ends isn't in it" with scenarios {
     ["no heel lands in the tiptoe from 70 to 136"],
   )
 }
+
+test "moving words and the view leaves the list and the exit code as they were" with scenarios {
+  expect_run(
+    `{"floor": [{"to": 100, "height": 60}, {"to": 220, "steps": 4}, {"to": 400}], "marks": [{"at": 100, "hold": 12}, {"at": 135}]}`,
+    "24,1.000,left,stride,64,60 36,1.500,right,stride,100,45 60,2.500,left,stride,135,30 72,3.000,right,stride,164,15 84,3.500,left,stride,200,0 96,4.000,right,stride,259,0 108,4.500,left,stride,318,0 120,5.000,right,stride,376,0 132,5.500,left,stride,376,0",
+  )
+  expect_run(
+    `{"floor": [{"to": 200}, {"to": 320, "height": 60, "steps": 4}, {"to": 500, "height": 60}], "marks": [{"at": 68}, {"at": 200, "hold": 12}, {"at": 235, "hold": 120}]}`,
+    "24,1.000,left,stride,68,0 36,1.500,right,stride,149,0 48,2.000,left,stride,200,15 72,3.000,right,stride,235,30 204,8.500,left,stride,264,45 216,9.000,right,stride,300,60 228,9.500,left,stride,359,60 240,10.000,right,stride,418,60 252,10.500,left,stride,476,60 264,11.000,right,stride,476,60",
+  )
+  expect_run(
+    `{"floor": [{"to": 200}, {"to": 400, "height": 60}], "body": {"head": 60}, "styles": [{"from": 0, "style": "trudge"}]}`,
+    "31,1.292,left,trudge,36,0 50,2.083,right,trudge,71,0 69,2.875,left,trudge,106,0 88,3.667,right,trudge,141,0 107,4.458,left,trudge,176,0 126,5.250,right,trudge,176,0",
+    ["stopped at a gap from 200 to 200: too high to step"],
+    exit_code: 1,
+  )
+  expect_run(
+    `{"floor": [{"to": 3000}, {"to": 3010, "height": 500, "steps": 2}], "body": {"leg": 500, "foot": 5, "torso": 5, "arm": 5, "head": 5}, "styles": [{"from": 0, "style": "sneak"}]}`,
+    "34,1.417,left,tiptoe,299,0 56,2.333,right,tiptoe,598,0 78,3.250,left,tiptoe,897,0 100,4.167,right,tiptoe,1196,0 122,5.083,left,tiptoe,1494,0 144,6.000,right,tiptoe,1792,0 166,6.917,left,tiptoe,2090,0 188,7.833,right,tiptoe,2388,0 210,8.750,left,tiptoe,2686,0 232,9.667,right,tiptoe,2984,0 254,10.583,left,tiptoe,3000,250 276,11.500,right,tiptoe,3005,500 298,12.417,left,tiptoe,3005,500",
+  )
+}
