@@ -5,7 +5,7 @@ import ./caption { Caption }
 import ./geometry { Point }
 import ./jester { jester_bounds }
 import ./plan { Plan, to_frames }
-import ./pose { Pose }
+import ./pose { animate }
 import ./rhythm { at_usual_pace }
 import ./track { Track, smoothed }
 
@@ -17,13 +17,14 @@ pub const picture_height = 540
 
 const least_space = 0.02  // between the figure and the edge of the view, in statures
 
-pub fn Camera.following(plan: Plan, poses: [Pose]) -> Camera {
+pub fn Camera.following(plan: Plan) -> Camera {
   scene = plan.scene
   stature = F64(scene.body.stature())
   height = stature * 1.8
   width = height * F64(picture_width) / F64(picture_height)
 
-  figures = poses.map(pose => jester_bounds(scene.body, pose).grown(stature * least_space))
+  // The jester is posed again when it's drawn. Keeping the poses would take 40% more memory.
+  figures = animate(plan).map(pose => jester_bounds(scene.body, pose).grown(stature * least_space))
 
   // The wall shows on both sides of the room, and there's more where the figure or a gap's caption
   // needs it.

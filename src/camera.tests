@@ -10,9 +10,8 @@ fn Camera.shows(self, frame: Int, point: Point) -> Bool {
 }
 
 fn keeps_the_figure_in_view(plan: Plan) -> Bool {
-  poses = animate(plan)
-  camera = Camera.following(plan, poses)
-  for frame, pose in poses {
+  camera = Camera.following(plan)
+  for frame, pose in animate(plan) {
     crown = pose.neck.moved(0.0, F64(plan.scene.body.head))
     points = [
       crown,
@@ -30,8 +29,7 @@ fn keeps_the_figure_in_view(plan: Plan) -> Bool {
 }
 
 test "a small room is shown whole, and the camera stays still" {
-  plan = Plan(level(500), 24)
-  camera = Camera.following(plan, animate(plan))
+  camera = Camera.following(Plan(level(500), 24))
   expect camera.shows(0, Point.at(0, 0)) and camera.shows(0, Point.at(500, 0))
   expect camera.corners.all(corner => corner == camera.corners[0])
 }

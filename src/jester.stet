@@ -4,8 +4,8 @@ import markup
 import ./body { Body }
 import ./feet { ankle_height }
 import ./geometry { Bounds, Point }
-import ./plan { Foot, to_frames }
-import ./pose { Pose }
+import ./plan { Foot, Plan, to_frames }
+import ./pose { Pose, animate }
 import ./svg { Film, number }
 
 const torso_art: Html = """
@@ -136,7 +136,9 @@ table motley(side: Foot) -> Motley {
   :right => Motley { hose: "#c22f3e", sleeve: "#2bb0bd", shoe: "#8e2230", glove: "#f6c9a2" }
 }
 
-pub fn draw_jester(film: Film, body: Body, poses: [Pose]) -> Html {
+pub fn draw_jester(plan: Plan, film: Film) -> Html {
+  poses = animate(plan)
+  body = plan.scene.body
   parts = Html.join([
     arm(film, body, poses, :left),
     leg(film, body, poses, :left),

@@ -1,5 +1,3 @@
-import ./plan { Plan }
-import ./pose { animate }
 import ./samples { level }
 
 // The values of the first animation after this id, one for each frame.
@@ -9,9 +7,7 @@ fn frames_of(svg: Str, id: Str) -> List<Text> {
   values.cut('"').0.split(';').map(value => "{value}")
 }
 
-fn drawn(plan: Plan) -> Text {
-  draw_jester(Film.of(plan), plan.scene.body, animate(plan)).xml()
-}
+fn drawn(plan: Plan) -> Text { draw_jester(plan, Film.of(plan)).xml() }
 
 test "every moving part has a value for each frame" {
   plan = Plan(level(160), 24)

@@ -4,16 +4,14 @@ import ./camera { Camera, picture_height, picture_width }
 import ./geometry { Point }
 import ./jester { draw_jester }
 import ./plan { Plan }
-import ./pose { animate }
 import ./scenery { draw_scenery }
 import ./svg { Film, number }
 
 pub fn draw(plan: Plan, is_on_twos: Bool = false) -> Text {
   film = Film.of(plan, is_on_twos)
-  poses = animate(plan)
-  camera = Camera.following(plan, poses)
+  camera = Camera.following(plan)
   margin = camera.width.ceil().to_int() else panic("the view is a few statures wide")
-  world = Html.join([draw_scenery(plan, margin), draw_jester(film, plan.scene.body, poses)])
+  world = Html.join([draw_scenery(plan, margin), draw_jester(plan, film)])
   view =
     film.moved(frame => Point { x: -camera.corners[frame].x, y: -camera.corners[frame].y }, world)
   picture: Html = """
