@@ -1,3 +1,5 @@
+import codec
+import sha256 { sha256 }
 import server/scenarios { CommandResult, read_file, run_command }
 
 const stair =
@@ -284,4 +286,55 @@ test "moving words and the view leaves the list and the exit code as they were" 
     `{"floor": [{"to": 3000}, {"to": 3010, "height": 500, "steps": 2}], "body": {"leg": 500, "foot": 5, "torso": 5, "arm": 5, "head": 5}, "styles": [{"from": 0, "style": "sneak"}]}`,
     "34,1.417,left,tiptoe,299,0 56,2.333,right,tiptoe,598,0 78,3.250,left,tiptoe,897,0 100,4.167,right,tiptoe,1196,0 122,5.083,left,tiptoe,1494,0 144,6.000,right,tiptoe,1792,0 166,6.917,left,tiptoe,2090,0 188,7.833,right,tiptoe,2388,0 210,8.750,left,tiptoe,2686,0 232,9.667,right,tiptoe,2984,0 254,10.583,left,tiptoe,3000,250 276,11.500,right,tiptoe,3005,500 298,12.417,left,tiptoe,3005,500",
   )
+}
+
+test "an unusual walk is listed and drawn" with scenarios {
+  (source, fps, rows, picture_digest) = each(
+    (`{"floor": [{"to": 300}], "start": 50, "end": 50}`, 24, "", "88b6c56c95704f97"),
+    (
+      `{"floor": [{"to": 100}, {"to": 130, "height": -300}, {"to": 300}], "marks": [{"at": 68}], "end": 136}`,
+      24,
+      "24,1.000,left,stride,68,0\n36,1.500,right,stride,136,0\n48,2.000,left,stride,136,0\n",
+      "f95ab5090143fbb5",
+    ),
+    (
+      `{"floor": [{"to": 160}]}`,
+      1,
+      "6,6.000,left,stride,68,0\n11,11.000,right,stride,136,0\n16,16.000,left,stride,136,0\n",
+      "9cea342201eac559",
+    ),
+    (
+      `{"floor": [{"to": 90, "height": 45, "steps": 3}], "styles": [{"from": 0, "style": "trudge"}], "marks": [{"at": 33}]}`,
+      24,
+      "31,1.292,left,trudge,33,30\n50,2.083,right,trudge,66,45\n69,2.875,left,trudge,66,45\n",
+      "21a0d9dc429840eb",
+    ),
+  )
+  scenarios.run(main, autostart: false, files: [("scene", source.bytes)], () => {
+    expect run_command("scene -o svg --fps {fps}")
+      == CommandResult { stdout: "frame,seconds,foot,style,x,height\n{rows}" }
+    picture = read_file("svg") else panic("no picture was saved")
+    expect codec.hex(sha256(picture)).starts_with(picture_digest)
+  })
+}
+
+test "a run that fails writes nothing, and leaves the scene as it was" with scenarios {
+  (source, out, result) = each(
+    (
+      `{"floor": [{"to": 300}], "forbidden": [{"from": 10, "to": 30}], "end": 290, "marks": [{"at": 20}]}`,
+      "svg",
+      failure(2, "scene: start: the feet need clear, level floor from 0 to 24"),
+    ),
+    (
+      `{"floor": [{"to": 300}], "forbiden": [{"from": 100, "to": 130}]}`,
+      "svg",
+      failure(2, "scene: line 1: forbiden isn't allowed here. Did you mean forbidden?"),
+    ),
+    (`{"floor": [{"to": 160}]}`, "./scene", failure(2, "--out would overwrite the scene")),
+    (`{"floor": [{"to": 160}]}`, "no/svg", failure(3, `"no/svg": no such file or folder`)),
+  )
+  scenarios.run(main, autostart: false, files: [("scene", source.bytes)], () => {
+    expect run_command("scene -o {out}") == result
+    expect read_file("scene") == source and read_file("svg") is none and read_file("no/svg") is none
+  })
 }

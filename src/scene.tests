@@ -134,3 +134,17 @@ test "a frame is from 0 to 100,000" {
   expect refusal_with("\"marks\": [\{\"at\": 1, \"frame\": {each(-1, 100001)}}]")
     == `"marks[0].frame": must be 0 to 100000`
 }
+
+test "a scene's first fault is refused, in the order of floor, spots, styles, start, end and marks" {
+  faults = [
+    `"forbidden": [{"from": 90, "to": 101}]`,
+    `"styles": [{"from": 0, "style": "hop"}]`,
+    `"start": 77`,
+    `"end": 78`,
+    `"marks": [{"at": 79}, {"at": 0}]`,
+  ].reversed()
+  expect refusal("\{{faults.join(", ")}, \"floor\": []}").starts_with("floor:")
+  for i, member in ["marks[0]", "end", "start", "styles[0]", "forbidden[0]"] {
+    expect refusal_with(faults[..=i].join(", ")).starts_with("{member}:")
+  }
+}
