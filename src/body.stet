@@ -21,7 +21,7 @@ pub fn Body.lift(self) -> Int { @leg / 2 }
 pub fn Body.stature(self) -> Int { max(@leg + @torso + @head * 2, max(@arm, @foot) * 3 / 2) }
 
 // Lettering and trim are drawn for a figure of this stature, and scaled to the real one.
-const usual_stature = 190.0
+pub const usual_stature = 190.0
 
 pub fn Body.trim_scale(self) -> F64 { F64(@stature()) / usual_stature }
 

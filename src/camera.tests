@@ -1,5 +1,4 @@
 import ./plan { FrameRate }
-import ./pose { animate }
 import ./samples { Build, Cues, Pieces, dash, level, planned }
 import ./scene { parse }
 import ./style { Style }

@@ -1,9 +1,11 @@
 // Lays out the words beside a gap's mark, between the figure and the edge of the view. Lengths are
 // in the lettering's units, which `Body.trim_scale` turns into centimeters.
-import ./body { Body }
+import ./body { usual_stature }
+import ./clearance { past_the_toes }
 import ./gap { Gap }
 import ./obstacles { obstacle_lines }
 import ./scene { Scene }
+import ./view { view_ahead }
 
 pub data Line { text: Text, font_size: F64 }
 
@@ -15,8 +17,7 @@ pub data Caption { heading: Line, reason: Line, lines: List<Line>, indent: F64, 
 const max_lines = 3
 const usual_indent = 48.0
 const usual_font_size = 10.0
-const view_past_heel = 486.0  // what the camera shows ahead of a figure that it's following
-const camera_lag = 0.2        // how far it can still be behind at the last footfall, in legs
+const camera_lag = 0.2  // how far the camera can still be behind at the last footfall, in legs
 const margin = 10.0
 
 pub fn Caption.of(scene: Scene, gap: Gap) -> Caption {
@@ -27,7 +28,7 @@ pub fn Caption.of(scene: Scene, gap: Gap) -> Caption {
   body = scene.body
   indent = max(past_the_toes(body) / body.trim_scale(), usual_indent)
   view_past_toes =
-    view_past_heel - (F64(body.foot) + F64(body.leg) * camera_lag) / body.trim_scale()
+    view_ahead(usual_stature) - (F64(body.foot) + F64(body.leg) * camera_lag) / body.trim_scale()
   space = view_past_toes - indent - margin
   var lines = List<Line>(), width = max(heading.width(), reason.width())
   for text in obstacle_lines(scene, gap).first_items(max_lines) {
@@ -37,14 +38,6 @@ pub fn Caption.of(scene: Scene, gap: Gap) -> Caption {
   }
 
   Caption { heading, reason, lines, indent, end: indent + width + margin }
-}
-
-// No part of the figure gets this many centimeters past its last foothold, even as it stoops or
-// raises a knee. The hips stop short of the middle of the foot.
-fn past_the_toes(body: Body) -> F64 {
-  torso = F64(body.torso)
-  past_the_neck = max(max(F64(body.arm), F64(body.head) * 1.8), torso * 0.4)
-  max(torso * 0.5 + past_the_neck, F64(body.leg) * 0.6) - F64(body.foot) / 2.0
 }
 
 // The viewer chooses the font, so this is a generous guess.

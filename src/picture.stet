@@ -1,11 +1,12 @@
 // Puts the SVG file together.
 import markup
-import ./camera { Camera, picture_height, picture_width }
+import ./camera { Camera }
 import ./geometry { Point }
 import ./jester { draw_jester }
 import ./plan { Plan }
 import ./scenery { draw_scenery }
 import ./svg { Film, number }
+import ./view { picture_height, picture_width }
 
 pub fn draw(plan: Plan, is_on_twos: Bool = false) -> Text {
   film = Film.of(plan, is_on_twos)
