@@ -3,6 +3,7 @@
 import ./body { usual_stature }
 import ./clearance { past_the_toes }
 import ./gap { Gap }
+import ./lettering { width_in_ems }
 import ./obstacles { obstacle_lines }
 import ./scene { Scene }
 import ./view { view_ahead }
@@ -38,12 +39,4 @@ pub fn Caption.of(scene: Scene, gap: Gap) -> Caption {
   }
 
   Caption { heading, reason, lines, indent, end: indent + width + margin }
-}
-
-// The viewer chooses the font, so this is a generous guess.
-pub fn width_in_ems(text: Str) -> F64 { F64(text.char_list().sum(percent_of_an_em)) / 100.0 }
-
-fn percent_of_an_em(c: Char) -> Int {
-  if Int(c) is 0x2190..=0x2bff or Int(c) >= 0x1f000 { return 130 }  // symbols and emoji
-  if c is 'A'..='Z' | 'm' | 'w' | '@' | '%' | '&' or Int(c) > 127 { 100 } else { 55 }
 }

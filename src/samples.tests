@@ -5,6 +5,7 @@ import ./plan { FrameRate, Plan }
 import ./room { Room, Spot }
 import ./route { find_route }
 import ./scene { Scene, parse }
+import ./scenery { draw_scenery }
 import ./style { Style }
 
 // A level floor, with these other members of a scene file.
@@ -16,6 +17,9 @@ pub fn level(length: Int, members: Str = `"start": 0`) -> Scene {
 pub fn all_in(style: Style) -> Scene {
   level(500, "\"styles\": [\{\"from\": 0, \"style\": \"{style.name}\"}]")
 }
+
+// All that stands still in a scene's picture, as SVG.
+pub fn drawn_scenery(scene: Scene) -> Text { draw_scenery(Plan(scene, 24), 50).xml() }
 
 type Run = Int where 1 <= it <= 70
 type Rise = Int where -45 <= it <= 45

@@ -1,19 +1,14 @@
 // Draws what stands still: the room, its clutter, and the marks that show the plan.
 import markup
 import ./caption { Caption }
-import ./flags { hold_font_size, hold_indent, hold_words, pole_heights }
+import ./flags { draw_flags }
 import ./gap { Gap }
-import ./marks { Mark }
+import ./lettering { outline_color, outline_width, trim_at }
 import ./plan { Plan, Step }
 import ./room { Room, Spot }
 import ./scene { Scene }
 import ./style { StyleChange }
 import ./svg { number }
-
-// A transform to a point of the room, for drawing lettering and trim there.
-fn trim_at(scene: Scene, x: F64, height: Int) -> Text {
-  "translate({number(x)} {-height}) scale({scene.body.trim_scale().to_fixed(4)})"
-}
 
 // The wall and the floor go on for `margin` beyond the room, to fill the picture.
 pub fn draw_scenery(plan: Plan, margin: Int) -> Html {
@@ -24,9 +19,7 @@ pub fn draw_scenery(plan: Plan, margin: Int) -> Html {
   parts.push(spot_names(scene))
   for step in plan.steps { parts.push(footprint(scene, step)) }
 
-  if scene.end is some(end) { parts.push(end_flag(scene, end)) }
-  for i, height in pole_heights(scene) { parts.push(mark_flag(scene, scene.marks[i], height)) }
-
+  parts.push(draw_flags(scene))
   if plan.gap is some(gap) { parts.push(mark_gap(scene, gap)) }
 
   Html.join(parts)
@@ -150,35 +143,6 @@ fn footprint(scene: Scene, step: Step) -> Html {
     """
 }
 
-// A pennant where the heel belongs, and the hold's length.
-fn mark_flag(scene: Scene, mark: Mark, pole_height: Int) -> Html {
-  top = -pole_height
-  label: Html = if mark.hold == 0 {
-    ""
-  } else {
-    """
-      <text x="{hold_indent}" y="{top + 9}" font-size="{hold_font_size}" text-anchor="start" stroke="#faf1de" stroke-width="3" paint-order="stroke">{hold_words(mark)}</text>
-      """
-  }
-
-  """
-    <g class="mark" transform="{trim_at(scene, F64(mark.at), scene.room.ground[mark.at])}" fill="#6a2c91"><path d="M0 0V{top}l17 5.5L0 {top + 11}" stroke="#6a2c91" stroke-width="1.2" stroke-linejoin="round"/>{label}</g>
-
-    """
-}
-
-// A checkered flag. It flies above the marks' words, and backward, clear of the figure's legs.
-fn end_flag(scene: Scene, end: Int) -> Html {
-  """
-    <g id="end" transform="{trim_at(scene, F64(end), scene.room.ground[end])}" fill="#33242c">
-    <path d="M0 0V-60h-20v15H0" fill="#fff" stroke="#33242c" stroke-width="1.2" stroke-linejoin="round"/>
-    <path d="M-20-60h5v15h-5zM-10-60h5v15h-5zM-20-55H0v5h-20z" fill-rule="evenodd"/>
-    <text x="-10" y="-63" font-size="9" stroke="#faf1de" stroke-width="3" paint-order="stroke">end</text>
-    </g>
-
-    """
-}
-
 // A red band from the toes to the next foothold. It's wide enough to see even at a sheer wall.
 fn mark_gap(scene: Scene, gap: Gap) -> Html {
   width = number(max(F64(gap.to - gap.from) / scene.body.trim_scale(), 6.0))
@@ -198,7 +162,7 @@ fn mark_gap(scene: Scene, gap: Gap) -> Html {
   """
     <g id="gap" transform="{trim_at(scene, F64(gap.from), scene.room.ground[gap.from - 1])}" fill="#d3202f">
     <rect y="-120" width="{width}" height="128" fill-opacity=".16" stroke="#d3202f" stroke-width="1.5" stroke-dasharray="6 4"/>
-    <g text-anchor="start" stroke="#faf1de" stroke-width="3" paint-order="stroke">
+    <g text-anchor="start" stroke="{outline_color}" stroke-width="{outline_width}" paint-order="stroke">
     <text x="{x}" y="{reason_y - 14}" font-size="{number(caption.heading.font_size)}" font-weight="bold">{caption.heading.text}</text>
     <text x="{x}" y="{reason_y}" font-size="{number(caption.reason.font_size)}">{caption.reason.text}</text>
     {lines}</g>
