@@ -1,9 +1,8 @@
-// Draws what stands still: the room, its clutter, and the marks that show the plan.
+// Draws what stands still: the room, its clutter, and the signs that show the plan.
 import markup
-import ./caption { Caption }
+import ./caption { draw_gap }
 import ./flags { draw_flags }
-import ./gap { Gap }
-import ./lettering { outline_color, outline_width, trim_at }
+import ./lettering { trim_at }
 import ./plan { Plan, Step }
 import ./room { Room, Spot }
 import ./scene { Scene }
@@ -20,7 +19,7 @@ pub fn draw_scenery(plan: Plan, margin: Int) -> Html {
   for step in plan.steps { parts.push(footprint(scene, step)) }
 
   parts.push(draw_flags(scene))
-  if plan.gap is some(gap) { parts.push(mark_gap(scene, gap)) }
+  if plan.gap is some(gap) { parts.push(draw_gap(scene, gap)) }
 
   Html.join(parts)
 }
@@ -139,34 +138,6 @@ fn footprint(scene: Scene, step: Step) -> Html {
   y = if step.to == step.support { 16 } else { 2 }
   """
     <g class="footprint" transform="{at}" fill="{color}"><rect x="{number(-length / 2.0)}" y="{y}" width="{number(length)}" height="2.5" rx="1.2"/><text y="{y + 11}" font-size="7.5">{letter} {step.listed_frame()}</text></g>
-
-    """
-}
-
-// A red band from the toes to the next foothold. It's wide enough to see even at a sheer wall.
-fn mark_gap(scene: Scene, gap: Gap) -> Html {
-  width = number(max(F64(gap.to - gap.from) / scene.body.trim_scale(), 6.0))
-  caption = Caption.of(scene, gap)
-  x = number(caption.indent)
-
-  // The last line stays just above the band, so the others move up to make room.
-  spacing = 13
-  reason_y = -128 - spacing * caption.lines.size
-  var lines = List<Html>()
-  for i, line in caption.lines {
-    lines.push(
-      "<text x=\"{x}\" y=\"{reason_y + spacing * (i + 1)}\" font-size=\"{number(line.font_size, 4)}\">{line.text}</text>\n"
-    )
-  }
-
-  """
-    <g id="gap" transform="{trim_at(scene, F64(gap.from), scene.room.ground[gap.from - 1])}" fill="#d3202f">
-    <rect y="-120" width="{width}" height="128" fill-opacity=".16" stroke="#d3202f" stroke-width="1.5" stroke-dasharray="6 4"/>
-    <g text-anchor="start" stroke="{outline_color}" stroke-width="{outline_width}" paint-order="stroke">
-    <text x="{x}" y="{reason_y - 14}" font-size="{number(caption.heading.font_size)}" font-weight="bold">{caption.heading.text}</text>
-    <text x="{x}" y="{reason_y}" font-size="{number(caption.reason.font_size)}">{caption.reason.text}</text>
-    {lines}</g>
-    </g>
 
     """
 }
