@@ -56,12 +56,12 @@ data Disc { x: F64, y: F64, radius: F64 = 0.0 }
 
 const torso_discs = [Disc { x: 0.0, y: -2.0, radius: 20.0 }, Disc { x: 0.0, y: 41.0, radius: 19.0 }]
 
-// There's one about the root of each of the hat's points, so that it can flop any way.
-const head_discs = [
-  Disc { x: -7.0, y: 24.0, radius: 31.0 },
-  Disc { x: -1.0, y: 27.0, radius: 34.0 },
-  Disc { x: 6.0, y: 27.0, radius: 30.0 },
-]
+// Each point of the hat is rooted at its disc's center, and stays inside it whichever way it flops.
+// Together, the three take in the face too.
+const back_point_disc = Disc { x: -7.0, y: 24.0, radius: 31.0 }
+const top_point_disc = Disc { x: -1.0, y: 27.0, radius: 34.0 }
+const front_point_disc = Disc { x: 6.0, y: 27.0, radius: 30.0 }
+const head_discs = [back_point_disc, top_point_disc, front_point_disc]
 
 const heel_discs = corners(-16.0, 2.0, 14.0)
 const toe_discs = corners(-1.0, 9.0, 11.0)
@@ -202,14 +202,18 @@ fn head(film: Film, body: Body, poses: [Pose]) -> Html {
   front = film.turned(frame => flop(film, body, poses, frame), front_point_art)
   art: Html = """
     {face_art}<g transform="translate(8.5 -6.5)">{mouth}</g>
-    <g transform="translate(-1 -27)">{top}</g><g transform="translate(-7 -24)">{back}</g>
-    <g transform="translate(6 -27)">{front}</g>{cap_art}
+    {rooted(top_point_disc, top)}{rooted(back_point_disc, back)}
+    {rooted(front_point_disc, front)}{cap_art}
     """
 
   film.moved(
     frame => poses[frame].neck,
     film.turned(frame => poses[frame].nod, scaled(head_scale(body), art)),
   )
+}
+
+fn rooted(disc: Disc, point: Html) -> Html {
+  "<g transform=\"translate({number(disc.x)} {number(-disc.y)})\">{point}</g>"
 }
 
 // The hat's points trail behind the head: they droop just after it rises, and lift as it falls.
