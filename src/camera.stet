@@ -4,13 +4,13 @@ import ./caption { Caption }
 import ./clearance { dangle, overhang }
 import ./geometry { Bounds, Point }
 import ./jester { jester_bounds }
-import ./plan { Plan, to_frames }
+import ./plan { Plan, to_ticks }
 import ./pose { animate }
 import ./rhythm { at_usual_pace }
 import ./track { Track, smoothed }
 import ./view { share_behind, view_height, view_width }
 
-// `corners` has the top left corner of the view on each frame.
+// `corners` has the top left corner of the view on each tick.
 pub data Camera { width: F64, height: F64, corners: List<Point> }
 
 // These three are in statures.
@@ -31,7 +31,7 @@ pub fn Camera.following(plan: Plan) -> Camera {
   figures = animate(plan).map(pose => jester_bounds(body, pose).grown(stature * least_space))
   lefts = left_edges(plan, figures, width)
   tops = top_edges(plan, figures, height)
-  corners = List.filled_by(figures.size, frame => Point { x: lefts[frame], y: tops[frame] })
+  corners = List.filled_by(figures.size, tick => Point { x: lefts[tick], y: tops[tick] })
   Camera { width, height, corners }
 }
 
@@ -71,8 +71,8 @@ fn top_edges(plan: Plan, figures: [Bounds], height: F64) -> List<F64> {
   floors = follow(plan, heel => plan.scene.room.ground[heel])
 
   // On steep stairs the glide can leave a hat or a foot behind, so the view gives way to it.
-  List.filled_by(figures.size, frame => {
-    (floors[frame] + headroom).clamp(figures[frame].top, figures[frame].bottom + height)
+  List.filled_by(figures.size, tick => {
+    (floors[tick] + headroom).clamp(figures[tick].top, figures[tick].bottom + height)
   })
 }
 
@@ -80,10 +80,10 @@ fn top_edges(plan: Plan, figures: [Bounds], height: F64) -> List<F64> {
 fn follow(plan: Plan, measure: fn(Int) -> Int) -> List<F64> {
   var track = Track(F64(measure(plan.scene.start)))
   for i, step in plan.steps {
-    if i == 0 { track.hold(F64(step.lift_frame)) }
-    track.add(F64(step.land_frame), F64(measure(step.support) + measure(step.to)) / 2.0)
+    if i == 0 { track.hold(F64(step.lift_tick)) }
+    track.add(F64(step.land_tick), F64(measure(step.support) + measure(step.to)) / 2.0)
   }
 
-  path = track.sample(plan.frame_count(), share => share)
-  at_usual_pace(plan, path, curve => smoothed(curve, to_frames(glide_ms, plan.fps)))
+  path = track.sample(plan.tick_count(), share => share)
+  at_usual_pace(plan, path, curve => smoothed(curve, to_ticks(glide_ms, plan.fps)))
 }

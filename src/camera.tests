@@ -3,14 +3,14 @@ import ./samples { Build, Cues, Pieces, dash, level, planned }
 import ./scene { parse }
 import ./style { Style }
 
-fn Camera.shows(self, frame: Int, point: Point) -> Bool {
-  corner = @corners[frame]
+fn Camera.shows(self, tick: Int, point: Point) -> Bool {
+  corner = @corners[tick]
   corner.x < point.x < corner.x + @width and corner.y - @height < point.y < corner.y
 }
 
 fn keeps_the_figure_in_view(plan: Plan) -> Bool {
   camera = Camera.following(plan)
-  for frame, pose in animate(plan) {
+  for tick, pose in animate(plan) {
     crown = pose.neck.moved(0.0, F64(plan.scene.body.head))
     points = [
       crown,
@@ -21,7 +21,7 @@ fn keeps_the_figure_in_view(plan: Plan) -> Bool {
       pose.left_arm.hand,
       pose.right_arm.hand,
     ]
-    if not points.all(point => camera.shows(frame, point)) { return false }
+    if not points.all(point => camera.shows(tick, point)) { return false }
   }
 
   true

@@ -1,4 +1,4 @@
-// Where each shoe is on each frame, and how it rolls from heel to toe.
+// Where each shoe is on each tick, and how it rolls from heel to toe.
 import ./body { Body }
 import ./geometry { Point, ease, mix }
 import ./plan { Foot, Plan, Step }
@@ -33,16 +33,16 @@ pub fn Shoe.ankle(self, body: Body) -> Point {
   @ball.moved_turned(F64(body.foot) * (0.22 - ball_share), ankle_height(body), @pitch)
 }
 
-// Returns one foot's shoe on every frame.
+// Returns one foot's shoe on every tick.
 pub fn animate_shoe(plan: Plan, foot: Foot) -> List<Shoe> {
   scene = plan.scene
-  pitches = pitch_track(plan, foot).sample(plan.frame_count(), ease)
+  pitches = pitch_track(plan, foot).sample(plan.tick_count(), ease)
 
   // A long shoe rolls less, or it would move the ankle further than the leg can follow.
   roll = min(F64(scene.body.leg) * 0.3 / F64(scene.body.foot), 1.0)
 
   var shoes = List<Shoe>()
-  while shoes.size < plan.frame_count() {
+  while shoes.size < plan.tick_count() {
     heels: List<Point> = match plan.placement(foot, shoes.size) {
       :planted(heel) => [Point.at(heel, scene.room.ground[heel])]
       :swinging(step) => airborne_heels(plan, step)
@@ -56,7 +56,7 @@ pub fn animate_shoe(plan: Plan, foot: Foot) -> List<Shoe> {
   shoes
 }
 
-// Returns the heel's position on each frame between a step's lift and its landing.
+// Returns the heel's position on each tick between a step's lift and its landing.
 fn airborne_heels(plan: Plan, step: Step) -> List<Point> {
   ground = plan.scene.room.ground
 
@@ -67,11 +67,11 @@ fn airborne_heels(plan: Plan, step: Step) -> List<Point> {
     F64(plan.scene.body.leg) * 0.02,
   )
   swing = Swing(plan.scene, step.from, step.to, lift)
-  frames = step.land_frame - step.lift_frame
-  List.filled_by(frames - 1, i => {
-    time = F64(i + 1) / F64(frames)
+  ticks = step.land_tick - step.lift_tick
+  List.filled_by(ticks - 1, i => {
+    time = F64(i + 1) / F64(ticks)
 
-    // The foot keeps some speed to the end, so that it visibly lands on the listed frame.
+    // The foot keeps some speed to the end, so that it visibly lands on its `land_tick`.
     swing.heel_at(mix(time, ease(time), 0.7))
   })
 }
@@ -83,10 +83,10 @@ fn pitch_track(plan: Plan, foot: Foot) -> Track {
     work = footwork(step.style)
 
     // The heel starts to rise halfway through the other foot's swing.
-    track.hold(if i == 0 { F64(step.lift_frame) / 2.0 } else { plan.steps[i - 1].frame_at(0.5) })
-    track.add(F64(step.lift_frame), work.pushing)
-    track.add(F64(step.land_frame), landing_pitch(plan, step))
-    settled = plan.steps.get(i + 1)?.frame_at(0.15) else step.frame_at(1.4)
+    track.hold(if i == 0 { F64(step.lift_tick) / 2.0 } else { plan.steps[i - 1].tick_at(0.5) })
+    track.add(F64(step.lift_tick), work.pushing)
+    track.add(F64(step.land_tick), landing_pitch(plan, step))
+    settled = plan.steps.get(i + 1)?.tick_at(0.15) else step.tick_at(1.4)
     track.add(settled, work.standing)
   }
 

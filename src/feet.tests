@@ -13,18 +13,18 @@ fn Shoe.toe(self, body: Body) -> Point {
 test "a stride lands on the heel, goes flat and leaves from the toes" {
   plan = Plan(all_in(:stride), 24)
   shoes = animate_shoe(plan, :left)
-  landing = shoes[plan.steps[2].land_frame]
+  landing = shoes[plan.steps[2].land_tick]
   expect landing.heel(Body {}).distance(Point.at(plan.steps[2].to, 0)) < 0.001
   expect landing.toe(Body {}).y > 5.0
-  expect shoes[plan.steps[3].lift_frame + 3].pitch == 0.0
-  leaving = shoes[plan.steps[4].lift_frame]
+  expect shoes[plan.steps[3].lift_tick + 3].pitch == 0.0
+  leaving = shoes[plan.steps[4].lift_tick]
   expect leaving.heel(Body {}).y > 5.0 and leaving.toe(Body {}).y == 0.0
 }
 
 test "on tiptoe, the heel never comes down" {
   plan = Plan(all_in(:tiptoe), 24)
   shoes = animate_shoe(plan, each(Foot.all))
-  expect shoes[plan.steps[1].lift_frame..].all(shoe => shoe.heel(Body {}).y > 5.0)
+  expect shoes[plan.steps[1].lift_tick..].all(shoe => shoe.heel(Body {}).y > 5.0)
 }
 
 test "a trudge scuffs along, and a tiptoe steps high" {
@@ -61,7 +61,7 @@ test "a heel that lands against a toy doesn't tip the ankle back into it" {
   }
 }
 
-test "a foot comes down on its listed frame, and then doesn't slide" (
+test "a foot comes down on its land_tick, and then doesn't slide" (
   pieces: Pieces,
   build: Build?,
   cues: Cues,
@@ -71,16 +71,16 @@ test "a foot comes down on its listed frame, and then doesn't slide" (
   body = plan.scene.body
   for foot in Foot.all {
     shoes = animate_shoe(plan, foot)
-    expect shoes.size == plan.frame_count()
+    expect shoes.size == plan.tick_count()
     for i, step in plan.steps {
       if step.foot != foot { continue }
       heel = Point.at(step.to, plan.scene.room.ground[step.to])
       toe = heel.moved(F64(body.foot), 0.0)
-      last_down = plan.steps.get(i + 2)?.lift_frame else (shoes.size - 1)
-      for frame in step.land_frame - 1..=last_down {
-        shoe = shoes[frame]
+      last_down = plan.steps.get(i + 2)?.lift_tick else (shoes.size - 1)
+      for tick in step.land_tick - 1..=last_down {
+        shoe = shoes[tick]
         is_down = min(shoe.heel(body).distance(heel), shoe.toe(body).distance(toe)) < 0.000001
-        expect is_down == (frame >= step.land_frame)
+        expect is_down == (tick >= step.land_tick)
       }
     }
   }
@@ -93,7 +93,7 @@ test "on steep stairs, a tiptoe doesn't add its high step to the stair's" {
     """)
   plan = Plan(scene, 24)
   right = animate_shoe(plan, :right)
-  for frame, left in animate_shoe(plan, :left) {
-    expect (left.ball.y - right[frame].ball.y).abs() < 46.0
+  for tick, left in animate_shoe(plan, :left) {
+    expect (left.ball.y - right[tick].ball.y).abs() < 46.0
   }
 }

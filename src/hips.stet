@@ -1,7 +1,7 @@
 // Carries the hips along between the feet, no higher than both legs can reach.
 import ./feet { Shoe }
 import ./geometry { Point, mix }
-import ./plan { Plan, Step, to_frames }
+import ./plan { Plan, Step, to_ticks }
 import ./rhythm { at_usual_pace, by_step, by_style, impact }
 import ./style { Style }
 import ./track { Track, smoothed, smoothed_below }
@@ -23,11 +23,11 @@ table carriage(style: Style) -> Carriage {
 // cover the longest step, and the roll of both shoes.
 const max_overhang = 0.8
 
-// Returns the position of the hips on every frame.
+// Returns the position of the hips on every tick.
 pub fn animate_hips(plan: Plan, left: [Shoe], right: [Shoe]) -> List<Point> {
   body = plan.scene.body
   leg = F64(body.leg)
-  radius = to_frames(80, plan.fps)
+  radius = to_ticks(80, plan.fps)
   extensions = by_style(plan, style => carriage(style).extension)
   sags = by_style(plan, style => carriage(style).sag)
   impacts = impact(plan)
@@ -35,18 +35,18 @@ pub fn animate_hips(plan: Plan, left: [Shoe], right: [Shoe]) -> List<Point> {
 
   var xs = at_usual_pace(plan, travel(plan), curve => smoothed(curve, radius))
   var limits = List<F64>()
-  for frame, edit x in xs {
-    a = left[frame].ankle(body)
-    b = right[frame].ankle(body)
+  for tick, edit x in xs {
+    a = left[tick].ankle(body)
+    b = right[tick].ankle(body)
     x = x.clamp(max(a.x, b.x) - max_overhang * leg, min(a.x, b.x) + max_overhang * leg)
-    length = leg * mix(extensions[frame], straight, strains[frame])
-    sag = leg * sags[frame] * impacts[frame] * (1.0 - strains[frame])
+    length = leg * mix(extensions[tick], straight, strains[tick])
+    sag = leg * sags[tick] * impacts[tick] * (1.0 - strains[tick])
     limits.push(min(top_of_leg(a, x, length), top_of_leg(b, x, length)) - sag)
   }
 
-  // A change of pace can put a frame between two of the smoothed ones, and so above its limit.
+  // A change of pace can put a tick between two of the smoothed ones, and so above its limit.
   heights = at_usual_pace(plan, limits, curve => smoothed_below(curve, radius))
-  List.filled_by(xs.size, frame => Point { x: xs[frame], y: min(heights[frame], limits[frame]) })
+  List.filled_by(xs.size, tick => Point { x: xs[tick], y: min(heights[tick], limits[tick]) })
 }
 
 // How hard a step is, from 0 to 1, for its hurdle or for its length and slope. On a hard one the
@@ -65,16 +65,16 @@ fn top_of_leg(ankle: Point, x: F64, length: F64) -> F64 {
   ankle.y + (length * length - (x - ankle.x).powi(2)).sqrt()
 }
 
-// Where the hips would like to be along the room, on every frame.
+// Where the hips would like to be along the room, on every tick.
 fn travel(plan: Plan) -> List<F64> {
   over_foot = F64(plan.scene.body.foot) * 0.35
   var track = Track(F64(plan.scene.start) + over_foot)
   for step in plan.steps {
-    track.add(F64(step.lift_frame), between_feet(plan, step, step.from) + over_foot)
-    track.add(F64(step.land_frame), between_feet(plan, step, step.to) + over_foot)
+    track.add(F64(step.lift_tick), between_feet(plan, step, step.from) + over_foot)
+    track.add(F64(step.land_tick), between_feet(plan, step, step.to) + over_foot)
   }
 
-  track.sample(plan.frame_count(), share => share)
+  track.sample(plan.tick_count(), share => share)
 }
 
 // While both feet are down, the hips favor the one that bears the weight through the swing. On

@@ -12,7 +12,7 @@ fn legs_always_reach(plan: Plan) -> Bool {
   hips = hips_of(plan)
   [animate_shoe(plan, :left), animate_shoe(plan, :right)].all(shoes => {
     List
-      .filled_by(hips.size, frame => hips[frame].distance(shoes[frame].ankle(body)))
+      .filled_by(hips.size, tick => hips[tick].distance(shoes[tick].ankle(body)))
       .all(distance => distance <= F64(body.leg))
   })
 }
@@ -21,12 +21,12 @@ test "the hips rise as the feet pass, and dip as a foot lands" {
   plan = Plan(all_in(each(Style.all)), 24)
   hips = hips_of(plan)
   step = plan.steps[3]
-  expect hips[(step.lift_frame + step.land_frame) / 2].y > hips[step.land_frame + 1].y + 2.0
+  expect hips[(step.lift_tick + step.land_tick) / 2].y > hips[step.land_tick + 1].y + 2.0
 }
 
 test "the hips never go backward over a clear floor" {
   hips = hips_of(Plan(all_in(each(Style.all)), 24))
-  for frame in 1..hips.size { expect hips[frame].x >= hips[frame - 1].x - 0.000001 }
+  for tick in 1..hips.size { expect hips[tick].x >= hips[tick - 1].x - 0.000001 }
 }
 
 test "the legs reach both ankles" (pieces: Pieces, build: Build?, cues: Cues, fps: FrameRate) {
@@ -67,7 +67,7 @@ test "the hips keep up when the figure is hurried up or down the steepest stairs
   expect legs_always_reach(plan)
   hips = hips_of(plan)
   for step in plan.steps {
-    expect hips[step.land_frame].y > F64(plan.scene.room.ground[step.to])
+    expect hips[step.land_tick].y > F64(plan.scene.room.ground[step.to])
   }
 }
 
@@ -75,5 +75,5 @@ test "the hips still rise and dip with each step when it's hurried" {
   plan = dash(0, :stride, 120)
   hips = hips_of(plan)
   step = plan.steps[9]
-  expect hips[step.land_frame - 2].y > hips[step.land_frame + 1].y + 2.0
+  expect hips[step.land_tick - 2].y > hips[step.land_tick + 1].y + 2.0
 }

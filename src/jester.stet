@@ -1,10 +1,10 @@
 // Dresses the poses as a jester. Each rigid part is drawn once, for a body of the default
-// proportions, and is then scaled to the real one and moved from frame to frame.
+// proportions, and is then scaled to the real one and moved from tick to tick.
 import markup
 import ./body { Body }
 import ./feet { ankle_height }
 import ./geometry { Bounds, Point }
-import ./plan { Foot, Plan, to_frames }
+import ./plan { Foot, Plan, to_ticks }
 import ./pose { Pose, animate }
 import ./svg { Film, number }
 
@@ -162,15 +162,15 @@ fn leg(film: Film, body: Body, poses: [Pose], side: Foot) -> Html {
     if side is :left { "left-leg" } else { "right-leg" },
     colors.hose,
     ankle_height(body),
-    frame => [poses[frame].hip, legs[frame].knee, legs[frame].ankle],
+    tick => [poses[tick].hip, legs[tick].knee, legs[tick].ankle],
   )
 
-  // A scuffing foot can be just 0.01 mm up on the frame before it lands. With the usual rounding,
+  // A scuffing foot can be just 0.01 mm up on the tick before it lands. With the usual rounding,
   // it would touch down early, and slide.
   fine = Film { ..film, places: 4 }
-  heel = fine.turned(frame => legs[frame].shoe.pitch, scaled(shoe_scale(body), heel_art))
-  toe = fine.turned(frame => min(legs[frame].shoe.pitch, 0.0), scaled(shoe_scale(body), toe_art))
-  shoe = fine.moved(frame => legs[frame].shoe.ball, Html.join([heel, toe]))
+  heel = fine.turned(tick => legs[tick].shoe.pitch, scaled(shoe_scale(body), heel_art))
+  toe = fine.turned(tick => min(legs[tick].shoe.pitch, 0.0), scaled(shoe_scale(body), toe_art))
+  shoe = fine.moved(tick => legs[tick].shoe.ball, Html.join([heel, toe]))
   "{hose}<g id=\"{side.name}-shoe\" fill=\"{colors.shoe}\">{shoe}</g>\n"
 }
 
@@ -181,25 +181,25 @@ fn arm(film: Film, body: Body, poses: [Pose], side: Foot) -> Html {
     if side is :left { "left-arm" } else { "right-arm" },
     colors.sleeve,
     sleeve_width(body),
-    frame => [poses[frame].shoulder, arms[frame].elbow, arms[frame].hand],
+    tick => [poses[tick].shoulder, arms[tick].elbow, arms[tick].hand],
   )
 
   glove: Html = "<circle r=\"{number(glove_radius(body))}\" fill=\"{colors.glove}\"/>"
-  Html.join([sleeve, film.moved(frame => arms[frame].hand, glove)])
+  Html.join([sleeve, film.moved(tick => arms[tick].hand, glove)])
 }
 
 fn on_torso(film: Film, body: Body, poses: [Pose], art: Html) -> Html {
   film.moved(
-    frame => poses[frame].hip,
-    film.turned(frame => poses[frame].lean, scaled(torso_scale(body), art)),
+    tick => poses[tick].hip,
+    film.turned(tick => poses[tick].lean, scaled(torso_scale(body), art)),
   )
 }
 
 fn head(film: Film, body: Body, poses: [Pose]) -> Html {
-  mouth = film.stretched(frame => poses[frame].smile, mouth_art)
-  back = film.turned(frame => -flop(film, body, poses, frame), back_point_art)
-  top = film.turned(frame => -flop(film, body, poses, frame) * 0.7, top_point_art)
-  front = film.turned(frame => flop(film, body, poses, frame), front_point_art)
+  mouth = film.stretched(tick => poses[tick].smile, mouth_art)
+  back = film.turned(tick => -flop(film, body, poses, tick), back_point_art)
+  top = film.turned(tick => -flop(film, body, poses, tick) * 0.7, top_point_art)
+  front = film.turned(tick => flop(film, body, poses, tick), front_point_art)
   art: Html = """
     {face_art}<g transform="translate(8.5 -6.5)">{mouth}</g>
     {rooted(top_point_disc, top)}{rooted(back_point_disc, back)}
@@ -207,8 +207,8 @@ fn head(film: Film, body: Body, poses: [Pose]) -> Html {
     """
 
   film.moved(
-    frame => poses[frame].neck,
-    film.turned(frame => poses[frame].nod, scaled(head_scale(body), art)),
+    tick => poses[tick].neck,
+    film.turned(tick => poses[tick].nod, scaled(head_scale(body), art)),
   )
 }
 
@@ -218,8 +218,8 @@ fn rooted(disc: Disc, point: Html) -> Html {
 
 // The hat's points trail behind the head: they droop just after it rises, and lift as it falls.
 // Returns the droop in degrees.
-fn flop(film: Film, body: Body, poses: [Pose], frame: Int) -> F64 {
-  lately = poses[max(frame - to_frames(40, film.fps), 0)].neck.y
-  earlier = poses[max(frame - to_frames(170, film.fps), 0)].neck.y
+fn flop(film: Film, body: Body, poses: [Pose], tick: Int) -> F64 {
+  lately = poses[max(tick - to_ticks(40, film.fps), 0)].neck.y
+  earlier = poses[max(tick - to_ticks(170, film.fps), 0)].neck.y
   20.0 * ((lately - earlier) / F64(body.leg) * 10.0).tanh()
 }

@@ -18,19 +18,20 @@ test "every moving part has a value for each frame" {
 }
 
 test "each shoe is drawn on its foothold from the frame that's listed" {
-  plan = Plan(level(171, `"styles": [{"from": 0, "style": "tiptoe"}]`), 24)
+  marks = each("", `, "marks": [{"at": 49, "hold": 5}]`)
+  plan = Plan(level(171, `"styles": [{"from": 0, "style": "tiptoe"}]` + marks), 24)
   svg = drawn(plan)
   expect plan.steps.map(step => step.to) == [49, 98, 147, 147]
   for step in plan.steps {
     balls = frames_of(svg, "{step.foot.name}-shoe")
-    expect balls.find("{step.to + 15}.84 0") == step.land_frame
+    expect balls.find("{step.to + 15}.84 0") == step.listed_frame()
   }
 }
 
 test "each leg is drawn down to its own shoe, and the other side's hand leads" {
   plan = Plan(level(300), 24)
   svg = drawn(plan)
-  frame = plan.steps[2].land_frame
+  frame = plan.steps[2].listed_frame()
   end_x = ["left-leg", "right-leg", "left-arm", "right-arm"].map(id => {
     frames_of(svg, id)[frame].split(' ').get(4)?.to_float() else panic("a limb has three joints")
   })
@@ -48,6 +49,6 @@ test "the slowest and lowest scuff is drawn off the floor until its listed frame
   plan = Plan(scene, 24)
   balls = frames_of(drawn(plan), "left-shoe")
   heights = balls.map(ball => ball.cut(' ').1?.to_float() else panic("a point has two numbers"))
-  lift = plan.steps[0].lift_frame
+  lift = plan.steps[0].lift_tick  // With no holds, each frame shows the tick of its own number.
   expect heights[lift + 1] < -0.001 and heights[3999] < heights[4000] - 0.001
 }

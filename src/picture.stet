@@ -13,8 +13,7 @@ pub fn draw(plan: Plan, is_on_twos: Bool = false) -> Text {
   camera = Camera.following(plan)
   margin = camera.width.ceil().to_int() else panic("the view is a few statures wide")
   world = Html.join([draw_scenery(plan, margin), draw_jester(plan, film)])
-  view =
-    film.moved(frame => Point { x: -camera.corners[frame].x, y: -camera.corners[frame].y }, world)
+  view = film.moved(tick => Point { x: -camera.corners[tick].x, y: -camera.corners[tick].y }, world)
   picture: Html = """
     <svg xmlns="http://www.w3.org/2000/svg" width="{picture_width}" height="{picture_height}" viewBox="0 0 {number(camera.width)} {number(camera.height)}" font-family="Georgia, serif" text-anchor="middle">
     <title>Footsteps With Character</title>

@@ -1,7 +1,9 @@
-// Puts a route on the clock: which foot moves, from where to where, and on which frames.
+// Puts a route on the clock: which foot moves, from where to where, and on which ticks.
 //
-// This clock stops during a hold, so the figure is animated as if there were none. The film, which
-// is what the list and the picture count by, then repeats each frame that's held.
+// There are two clocks, which run at the same rate:
+// - A *tick* is the plan's. Ticks leave out the holds, so the figure is animated without them.
+// - A *frame* is the film's, and is what the animator, the list and the picture count by. Each
+//   frame shows one tick, and a hold shows its footfall's tick again and again.
 part holds, twos
 
 import ./gap { Gap, find_gap, is_across }
@@ -17,38 +19,38 @@ pub type FrameRate = Int where 1 <= it <= 120
 pub type Foot = left | right
 
 // A heel goes `from` one foothold `to` another, past the planted heel at `support`. The foot is
-// still down on `lift_frame`, and is down again on `land_frame`.
+// still down on `lift_tick`, and is down again on `land_tick`.
 pub data Step {
   foot: Foot,
   style: Style,
   from: Int,
   support: Int,
   to: Int,
-  lift_frame: Int,
-  land_frame: Int,
-  usual_frames: Int,   // its length, with the pause before it, if it isn't hurried or slowed
+  lift_tick: Int,
+  land_tick: Int,
+  usual_ticks: Int,    // its length, with the pause before it, if it isn't hurried or slowed
   mark: Mark? = none,  // the one that it lands on
   held: Int = 0,       // the total of the holds before this step
 }
 
-// The frame of the film on which the foot lands.
-pub fn Step.listed_frame(self) -> Int { @land_frame + @held }
+// The frame on which the foot lands.
+pub fn Step.listed_frame(self) -> Int { @land_tick + @held }
 
 // How many more frames the figure freezes for once it has landed.
 pub fn Step.hold(self) -> Int { @mark?.hold else 0 }
 
-// The time, in frames, when this share of the swing has passed.
-pub fn Step.frame_at(self, share: F64) -> F64 { mix(F64(@lift_frame), F64(@land_frame), share) }
+// The time, in ticks, when this share of the swing has passed.
+pub fn Step.tick_at(self, share: F64) -> F64 { mix(F64(@lift_tick), F64(@land_tick), share) }
 
 pub type Placement = planted(heel: Int) | swinging(Step)
 
 const opening_ms = 500
 const ending_ms = 1800
-pub const min_swing_frames = 4  // With fewer, a foot would seem to jump.
+pub const min_swing_ticks = 4  // With fewer, a foot would seem to jump.
 
-// No swing comes near this. It's there to show that a frame's number can't overflow.
+// No swing comes near this. It's there to show that a tick's number can't overflow.
 const max_swing_ms = 100_000_000
-const max_frame = (max_extent + 1) * max_swing_ms
+const max_tick = (max_extent + 1) * max_swing_ms
 
 pub type Plan {
   pub readonly scene: Scene,
@@ -58,7 +60,7 @@ pub type Plan {
 }
   claim is_gait(@scene, @steps) and is_within_reach(@scene, @steps) and closes_once(@steps)
   claim every step in @steps { step.style == style_at(@scene.styles, step.to) }
-  claim if @steps.last() is some(last) { last.land_frame <= max_frame }
+  claim if @steps.last() is some(last) { last.land_tick <= max_tick }
   claim @steps.size <= max_extent + 1
   claim knows_its_marks(@scene, @steps) and counts_holds(@steps) and are_on_time(@steps)
 
@@ -70,19 +72,19 @@ pub type Plan {
   }
 
 // The feet take turns, and the left goes first. Each leaves from where it last landed, only after
-// the other is down, and lands on a safe foothold further on, at least four frames later.
+// the other is down, and lands on a safe foothold further on, at least four ticks later.
 spec fn is_gait(scene: Scene, steps: [Step]) -> Bool {
   every i in 0..steps.size {
     step = steps[i]
     scene.room.is_safe(step.to, step.to + scene.body.foot)
       and step.from == (if i < 2 { scene.start } else { steps[i - 2].to })
       and step.from < step.to
-      and 0 < step.lift_frame
-      and step.land_frame - step.lift_frame >= 4
+      and 0 < step.lift_tick
+      and step.land_tick - step.lift_tick >= 4
       and if i == 0 {
         step.foot is :left
       } else {
-        step.foot != steps[i - 1].foot and steps[i - 1].land_frame < step.lift_frame
+        step.foot != steps[i - 1].foot and steps[i - 1].land_tick < step.lift_tick
       }
   }
 }
@@ -150,7 +152,7 @@ pub fn Plan.new(take scene: Scene, fps: FrameRate) -> Plan {
   }
 
   heels = find_route(scene)
-  steps = retime(schedule(scene, heels, fps), to_frames(opening_ms, fps))
+  steps = retime(schedule(scene, heels, fps), to_ticks(opening_ms, fps))
   gap = find_gap(scene, heels[heels.size - 1])
   Plan { scene, fps, steps, gap }
 }
@@ -162,11 +164,11 @@ fn schedule(scene: Scene, heels: [Int], fps: FrameRate) -> List<Step> {
   proved require every heel in heels { scene.room.is_safe(heel, heel + scene.body.foot) }
   claim is_gait(scene, result) and is_within_reach(scene, result) and closes_once(result)
   claim every step in result { step.style == style_at(scene.styles, step.to) }
-  claim if result.last() is some(last) { last.land_frame <= max_frame }
+  claim if result.last() is some(last) { last.land_tick <= max_tick }
   claim knows_its_marks(scene, result) and counts_holds(result) and are_usual(result)
   claim last_heel(scene, result) == heels[heels.size - 1]
 
-  var steps = List<Step>(), frame = to_frames(opening_ms, fps), held = 0
+  var steps = List<Step>(), tick = to_ticks(opening_ms, fps), held = 0
   if heels.size == 1 { return steps }
 
   for i in 0..heels.size {
@@ -174,11 +176,11 @@ fn schedule(scene: Scene, heels: [Int], fps: FrameRate) -> List<Step> {
       step.support == heels[k] and step.to == heels[min(k + 1, heels.size - 1)]
     }
 
-    // A frame is at least 8 ms, so this bound has room for the pause too.
-    invariant 0 <= frame <= (i + 1) * max_swing_ms
+    // A tick is at least 8 ms, so this bound has room for the pause too.
+    invariant 0 <= tick <= (i + 1) * max_swing_ms
     invariant i <= max_extent and if i < heels.size { i <= heels[i] }
     invariant if i > 0 {
-      steps[i - 1].land_frame == frame and steps[i - 1].foot == foot_for(i - 1)
+      steps[i - 1].land_tick == tick and steps[i - 1].foot == foot_for(i - 1)
     }
 
     invariant held == if i == 0 { 0 } else { steps[i - 1].held + steps[i - 1].hold() }
@@ -186,9 +188,9 @@ fn schedule(scene: Scene, heels: [Int], fps: FrameRate) -> List<Step> {
     from = heels[max(i - 1, 0)]
     to = heels[min(i + 1, heels.size - 1)]
     style = style_at(scene.styles, to)
-    pause = max(to_frames(style.pause_ms, fps), 1)
-    swing = max(to_frames(swing_ms(scene, style, from, to), fps), min_swing_frames)
-    frame += pause + swing
+    pause = max(to_ticks(style.pause_ms, fps), 1)
+    swing = max(to_ticks(swing_ms(scene, style, from, to), fps), min_swing_ticks)
+    tick += pause + swing
 
     // A mark at the last foothold belongs to the first foot to land there.
     mark = if to == heels[i] { none } else { mark_at(scene.marks, to) }
@@ -198,9 +200,9 @@ fn schedule(scene: Scene, heels: [Int], fps: FrameRate) -> List<Step> {
       from,
       support: heels[i],
       to,
-      lift_frame: frame - swing,
-      land_frame: frame,
-      usual_frames: pause + swing,
+      lift_tick: tick - swing,
+      land_tick: tick,
+      usual_ticks: pause + swing,
       mark,
       held,
     })
@@ -223,52 +225,52 @@ fn swing_ms(scene: Scene, style: Style, from: Int, to: Int) -> Int {
   style.swing_ms + style.swing_ms * scene.hurdle(from, to) / scene.body.leg
 }
 
-// Rounds to the nearest frame.
-pub fn to_frames(ms: Int, fps: FrameRate) -> Int { (ms * fps + 500) / 1000 }
+// Rounds to the nearest tick.
+pub fn to_ticks(ms: Int, fps: FrameRate) -> Int { (ms * fps + 500) / 1000 }
 
 // How long the figure stands before its first step.
-pub fn Plan.opening_frames(self) -> Int { to_frames(opening_ms, @fps) }
+pub fn Plan.opening_ticks(self) -> Int { to_ticks(opening_ms, @fps) }
 
-// The frame from which both feet stay down.
-pub fn Plan.stop_frame(self) -> Int { @steps.last()?.land_frame else @opening_frames() }
+// The tick from which both feet stay down.
+pub fn Plan.stop_tick(self) -> Int { @steps.last()?.land_tick else @opening_ticks() }
 
-pub fn Plan.frame_count(self) -> Int {
+pub fn Plan.tick_count(self) -> Int {
   claim result > 0
   claim never panics
 
-  @stop_frame() + to_frames(ending_ms, @fps)
+  @stop_tick() + to_ticks(ending_ms, @fps)
 }
 
-spec fn Step.has_landed(self, foot: Foot, frame: Int) -> Bool {
-  @foot == foot and @land_frame <= frame
+spec fn Step.has_landed(self, foot: Foot, tick: Int) -> Bool {
+  @foot == foot and @land_tick <= tick
 }
 
-spec fn Step.is_airborne(self, foot: Foot, frame: Int) -> Bool {
-  @foot == foot and @lift_frame < frame < @land_frame
+spec fn Step.is_airborne(self, foot: Foot, tick: Int) -> Bool {
+  @foot == foot and @lift_tick < tick < @land_tick
 }
 
 // Where this foot's latest footfall was, or the start if it hasn't had one.
-spec fn Plan.last_landed(self, foot: Foot, frame: Int) -> Int {
-  latest = @steps.find_last_where(step => step.has_landed(foot, frame)) else return @scene.start
+spec fn Plan.last_landed(self, foot: Foot, tick: Int) -> Int {
+  latest = @steps.find_last_where(step => step.has_landed(foot, tick)) else return @scene.start
   @steps[latest].to
 }
 
 // A foot is in the air during its own steps. At any other time, it's where it last landed.
-pub fn Plan.placement(self, foot: Foot, frame: Int) -> Placement {
+pub fn Plan.placement(self, foot: Foot, tick: Int) -> Placement {
   claim if result is :planted(heel) {
-    heel == @last_landed(foot, frame) and @scene.room.is_safe(heel, heel + @scene.body.foot)
+    heel == @last_landed(foot, tick) and @scene.room.is_safe(heel, heel + @scene.body.foot)
   }
 
-  claim if result is :swinging(step) { @steps.has(step) and step.is_airborne(foot, frame) }
+  claim if result is :swinging(step) { @steps.has(step) and step.is_airborne(foot, tick) }
   claim every step in @steps {
-    if step.is_airborne(foot, frame) { result == :swinging(step) }
+    if step.is_airborne(foot, tick) { result == :swinging(step) }
   }
 
   proof steps_never_overlap(@scene, @steps, @steps.size)
 
-  landed = @steps.partition_point(step => step.land_frame <= frame)
+  landed = @steps.partition_point(step => step.land_tick <= tick)
   if @steps.get(landed) is some(next) and next.foot == foot {
-    return if next.lift_frame < frame { :swinging(next) } else { :planted(next.from) }
+    return if next.lift_tick < tick { :swinging(next) } else { :planted(next.from) }
   }
 
   latest = @steps[..landed].last_where(step => step.foot == foot)
@@ -278,7 +280,7 @@ pub fn Plan.placement(self, foot: Foot, frame: Int) -> Placement {
 proof fn steps_never_overlap(scene: Scene, steps: [Step], count: Int) {
   require is_gait(scene, steps) and 0 <= count <= steps.size
   claim every later in 0..count {
-    every earlier in 0..later { steps[earlier].land_frame < steps[later].lift_frame }
+    every earlier in 0..later { steps[earlier].land_tick < steps[later].lift_tick }
   }
 
   if count > 0 { steps_never_overlap(scene, steps, count - 1) }
@@ -297,31 +299,31 @@ pub proof fn feet_start_together(plan: Plan, foot: Foot) {
   claim plan.placement(foot, 0) is :planted(heel) and heel == plan.scene.start
 }
 
-// This is about the animation's last frame, so no step is cut off.
+// This is about the animation's last tick, so no step is cut off.
 pub proof fn feet_end_together(plan: Plan, foot: Foot) {
-  claim plan.placement(foot, plan.frame_count() - 1) is :planted(heel)
+  claim plan.placement(foot, plan.tick_count() - 1) is :planted(heel)
     and heel == last_heel(plan.scene, plan.steps)
 
   steps_never_overlap(plan.scene, plan.steps, plan.steps.size)
 }
 
-pub proof fn a_planted_foot_never_slides(plan: Plan, foot: Foot, frame: Size) {
-  claim if plan.placement(foot, frame) is :planted(was)
-      and plan.placement(foot, frame + 1) is :planted(now) {
+pub proof fn a_planted_foot_never_slides(plan: Plan, foot: Foot, tick: Size) {
+  claim if plan.placement(foot, tick) is :planted(was)
+      and plan.placement(foot, tick + 1) is :planted(now) {
     now == was
   }
 }
 
-pub proof fn a_foot_lands_on_its_listed_frame(plan: Plan, step: Step) {
+pub proof fn a_foot_lands_on_its_land_tick(plan: Plan, step: Step) {
   require plan.steps.has(step)
-  claim plan.placement(step.foot, step.land_frame - 1) == :swinging(step)
-  claim plan.placement(step.foot, step.land_frame) == :planted(step.to)
+  claim plan.placement(step.foot, step.land_tick - 1) == :swinging(step)
+  claim plan.placement(step.foot, step.land_tick) == :planted(step.to)
 
   steps_never_overlap(plan.scene, plan.steps, plan.steps.size)
 }
 
-pub proof fn one_foot_is_always_planted(plan: Plan, frame: Int) {
-  claim plan.placement(:left, frame) is :planted(_) or plan.placement(:right, frame) is :planted(_)
+pub proof fn one_foot_is_always_planted(plan: Plan, tick: Int) {
+  claim plan.placement(:left, tick) is :planted(_) or plan.placement(:right, tick) is :planted(_)
 }
 
 // The figure stops short of a mark, or lands on it at its frame and then holds for its length.

@@ -9,9 +9,9 @@ test "a walk of two strides ends with the feet together" {
       from: 0,
       support: 0,
       to: 68,
-      lift_frame: 14,
-      land_frame: 24,
-      usual_frames: 12,
+      lift_tick: 14,
+      land_tick: 24,
+      usual_ticks: 12,
     },
     Step {
       foot: :right,
@@ -19,9 +19,9 @@ test "a walk of two strides ends with the feet together" {
       from: 0,
       support: 68,
       to: 136,
-      lift_frame: 26,
-      land_frame: 36,
-      usual_frames: 12,
+      lift_tick: 26,
+      land_tick: 36,
+      usual_ticks: 12,
     },
     Step {
       foot: :left,
@@ -29,12 +29,12 @@ test "a walk of two strides ends with the feet together" {
       from: 68,
       support: 136,
       to: 136,
-      lift_frame: 38,
-      land_frame: 48,
-      usual_frames: 12,
+      lift_tick: 38,
+      land_tick: 48,
+      usual_ticks: 12,
     },
   ]
-  expect plan.frame_count() == 91 and plan.gap is none
+  expect plan.tick_count() == 91 and plan.gap is none
 }
 
 test "a foot is in the air only between its lift and its landing" {
@@ -65,11 +65,11 @@ test "a foot is always down, and only moves through the air" (
   fps: FrameRate,
 ) {
   plan = planned(pieces, build, cues, fps)
-  for frame in 1..plan.frame_count() {
-    expect Foot.all.any(foot => plan.placement(foot, frame) is :planted(_))
+  for tick in 1..plan.tick_count() {
+    expect Foot.all.any(foot => plan.placement(foot, tick) is :planted(_))
     for foot in Foot.all {
-      if plan.placement(foot, frame - 1) is :planted(was)
-          and plan.placement(foot, frame) is :planted(now) {
+      if plan.placement(foot, tick - 1) is :planted(was)
+          and plan.placement(foot, tick) is :planted(now) {
         expect now == was
       }
     }
@@ -101,5 +101,5 @@ test "on twos, a hold takes up an odd frame, so that no drawing is seen for just
   )
   marks = "\{\"at\": 68, \"frame\": 18, \"hold\": {hold}}, \{\"at\": 136, \"frame\": {next}}"
   plan = Plan(level(160, "\"marks\": [{marks}]"), 24)
-  expect plan.drawings(18, 27).map(frame => plan.shown_at(frame)) == shown[..]
+  expect plan.drawings(18, 27).map(frame => plan.tick_shown(frame)) == shown[..]
 }

@@ -1,4 +1,4 @@
-// The whole figure on each frame: knees between hips and ankles, and an upper body to match.
+// The whole figure on each tick: knees between hips and ankles, and an upper body to match.
 import ./body { Body }
 import ./feet { Shoe, animate_shoe }
 import ./geometry { Point, mix }
@@ -42,7 +42,7 @@ table arm_action(style: Style) -> ArmAction {
   :tiptoe => ArmAction { rest: 6.0, swing: 34.0, bend: 104.0 }
 }
 
-// Returns the pose on every frame.
+// Returns the pose on every tick.
 pub fn animate(plan: Plan) -> List<Pose> {
   body = plan.scene.body
   left = animate_shoe(plan, :left)
@@ -61,25 +61,25 @@ pub fn animate(plan: Plan) -> List<Pose> {
   bends = by_style(plan, style => arm_action(style).bend)
   strides = by_style(plan, style => F64(style.natural_stride(body)))
 
-  List.filled_by(hips.size, frame => {
-    hip = hips[frame]
-    lean = leans[frame] + lurches[frame] * impacts[frame]
+  List.filled_by(hips.size, tick => {
+    hip = hips[tick]
+    lean = leans[tick] + lurches[tick] * impacts[tick]
     shoulder = hip.moved_turned(0.0, F64(body.torso) * 0.84, lean)
 
     // The arms take their swing from the feet, so they're in opposition however uneven the steps.
-    left_lead = (left[frame].ball.x - right[frame].ball.x) / strides[frame]
-    swing = swings[frame] * (left_lead * 1.2).tanh()
+    left_lead = (left[tick].ball.x - right[tick].ball.x) / strides[tick]
+    swing = swings[tick] * (left_lead * 1.2).tanh()
     Pose {
       hip,
       shoulder,
       neck: hip.moved_turned(0.0, F64(body.torso), lean),
       lean,
-      nod: nods[frame] + bobs[frame] * impacts[frame],
-      smile: mix(smiles[frame], last_smile, endings[frame]),
-      left_leg: Leg.between(body, hip, left[frame]),
-      right_leg: Leg.between(body, hip, right[frame]),
-      left_arm: Arm.swung(body, shoulder, rests[frame] - swing, bends[frame]),
-      right_arm: Arm.swung(body, shoulder, rests[frame] + swing, bends[frame]),
+      nod: nods[tick] + bobs[tick] * impacts[tick],
+      smile: mix(smiles[tick], last_smile, endings[tick]),
+      left_leg: Leg.between(body, hip, left[tick]),
+      right_leg: Leg.between(body, hip, right[tick]),
+      left_arm: Arm.swung(body, shoulder, rests[tick] - swing, bends[tick]),
+      right_arm: Arm.swung(body, shoulder, rests[tick] + swing, bends[tick]),
     }
   })
 }

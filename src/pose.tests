@@ -42,13 +42,13 @@ test "a knee bends forward" {
 // The poses up to the last footfall.
 fn walking(style: Style) -> List<Pose> {
   plan = Plan(all_in(style), 24)
-  copy animate(plan)[..plan.stop_frame() + 1]
+  copy animate(plan)[..plan.stop_tick() + 1]
 }
 
 test "the figure ends upright, and grins only if it got across" {
   (members, smile) = each((`"start": 0`, 1.0), (`"forbidden": [{"from": 24, "to": 300}]`, -1.0))
   scene = level(300, members + `, "styles": [{"from": 0, "style": "trudge"}]`)
-  last = animate(Plan(scene, each(1, 24))).last() else panic("there's always a frame")
+  last = animate(Plan(scene, each(1, 24))).last() else panic("there's always a tick")
   expect last.lean.abs() < 5.0 and last.smile == smile
 }
 

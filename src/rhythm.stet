@@ -1,4 +1,4 @@
-// Curves that follow the steps, with a value for each frame, for the body to move by.
+// Curves that follow the steps, with a value for each tick, for the body to move by.
 import ./geometry { ease, mix }
 import ./plan { Plan, Step }
 import ./style { Style, style_at }
@@ -10,7 +10,7 @@ pub fn by_style(plan: Plan, value: fn(Style) -> F64) -> List<F64> {
   opening = value(style_at(plan.scene.styles, plan.scene.start))
   walking = by_step(plan, opening, step => value(step.style))
   endings = ending(plan)
-  List.filled_by(walking.size, frame => mix(walking[frame], value(:stride), endings[frame]))
+  List.filled_by(walking.size, tick => mix(walking[tick], value(:stride), endings[tick]))
 }
 
 const straightening_seconds = 0.7
@@ -18,17 +18,17 @@ const straightening_seconds = 0.7
 // This is 0 until the last footfall, and then rises to 1.
 pub fn ending(plan: Plan) -> List<F64> {
   var track = Track(0.0)
-  track.hold(F64(plan.stop_frame()))
-  track.add(F64(plan.stop_frame()) + straightening_seconds * F64(plan.fps), 1.0)
-  track.sample(plan.frame_count(), ease)
+  track.hold(F64(plan.stop_tick()))
+  track.add(F64(plan.stop_tick()) + straightening_seconds * F64(plan.fps), 1.0)
+  track.sample(plan.tick_count(), ease)
 }
 
 // Moves from the opening value to each step's own, which it reaches as that step lands.
 pub fn by_step(plan: Plan, opening: F64, value: fn(Step) -> F64) -> List<F64> {
   var track = Track(opening)
-  for step in plan.steps { track.add(F64(step.land_frame), value(step)) }
+  for step in plan.steps { track.add(F64(step.land_tick), value(step)) }
 
-  track.sample(plan.frame_count(), ease)
+  track.sample(plan.tick_count(), ease)
 }
 
 // This is 1 just after a landing, as the foot takes the weight. It's 0 as the feet pass each other,
@@ -36,44 +36,40 @@ pub fn by_step(plan: Plan, opening: F64, value: fn(Step) -> F64) -> List<F64> {
 pub fn impact(plan: Plan) -> List<F64> {
   var track = Track(0.0)
   for i, step in plan.steps {
-    track.add(step.frame_at(0.6), 0.0)
+    track.add(step.tick_at(0.6), 0.0)
 
     // After a slowed step, the next may be so quick that the weight has to be taken sooner.
-    peak = step.frame_at(1.15)
-    track.add(min(peak, plan.steps.get(i + 1)?.frame_at(0.3) else peak), 1.0)
+    peak = step.tick_at(1.15)
+    track.add(min(peak, plan.steps.get(i + 1)?.tick_at(0.3) else peak), 1.0)
   }
 
-  if plan.steps.last() is some(last) { track.add(last.frame_at(2.0), 0.0) }
-  track.sample(plan.frame_count(), ease)
+  if plan.steps.last() is some(last) { track.add(last.tick_at(2.0), 0.0) }
+  track.sample(plan.tick_count(), ease)
 }
 
 // Smooths a curve as it would be at the usual pace, and then hurries or slows it with the steps.
 // Smoothing over a fixed time would span several hurried steps, and fall out of time with the feet.
 pub fn at_usual_pace(plan: Plan, values: [F64], smooth: fn([F64]) -> List<F64>) -> List<F64> {
-  var actual: List<Int> = [plan.opening_frames()], usual: List<Int> = [plan.opening_frames()]
+  var actual: List<Int> = [plan.opening_ticks()], usual: List<Int> = [plan.opening_ticks()]
   for i, step in plan.steps {
-    actual.push(step.land_frame - (plan.steps.get(i - 1)?.land_frame else plan.opening_frames()))
-    usual.push(step.usual_frames)
+    actual.push(step.land_tick - (plan.steps.get(i - 1)?.land_tick else plan.opening_ticks()))
+    usual.push(step.usual_ticks)
   }
 
-  actual.push(plan.frame_count() - plan.stop_frame())
-  usual.push(plan.frame_count() - plan.stop_frame())
+  actual.push(plan.tick_count() - plan.stop_tick())
+  usual.push(plan.tick_count() - plan.stop_tick())
   stretched(smooth(stretched(values, actual, usual)), usual, actual)
 }
 
 // Changes the length of each part of a curve but the last. A part that keeps its length is copied.
 fn stretched(values: [F64], lengths: [Int], new_lengths: [Int]) -> List<F64> {
   var curve = List<F64>(), start = 0
-  for part, frames in new_lengths {
-    for frame in 0..frames {
-      at = start + frame * lengths[part] / frames
-      past = frame * lengths[part] % frames
+  for part, ticks in new_lengths {
+    for tick in 0..ticks {
+      at = start + tick * lengths[part] / ticks
+      past = tick * lengths[part] % ticks
       curve.push(
-        if past == 0 {
-          values[at]
-        } else {
-          mix(values[at], values[at + 1], F64(past) / F64(frames))
-        }
+        if past == 0 { values[at] } else { mix(values[at], values[at + 1], F64(past) / F64(ticks)) }
       )
     }
 

@@ -26,20 +26,20 @@ pub table Channel | opening: Str {
 }
 
 // The frames and the speed of the animation, which all of its parts share, and the decimal places
-// that its values are written to. `frames` are the plan's, and one that stays is repeated.
-pub data Film { frames: List<Int>, fps: FrameRate, places: Int = usual_places }
+// that its values are written to. `ticks` has the one that each frame shows.
+pub data Film { ticks: List<Int>, fps: FrameRate, places: Int = usual_places }
 
 pub fn Film.of(plan: Plan, is_on_twos: Bool = false) -> Film {
-  claim result.fps == plan.fps and result.frames.size == plan.film_length()
-  claim every frame, shown in result.frames {
-    shown == plan.shown_at(if is_on_twos { plan.on_twos(frame) } else { frame })
+  claim result.fps == plan.fps and result.ticks.size == plan.film_length()
+  claim every frame, shown in result.ticks {
+    shown == plan.tick_shown(if is_on_twos { plan.on_twos(frame) } else { frame })
   }
 
-  frames = List.filled_by(plan.film_length(), frame => {
-    plan.shown_at(if is_on_twos { plan.on_twos(frame) } else { frame })
+  ticks = List.filled_by(plan.film_length(), frame => {
+    plan.tick_shown(if is_on_twos { plan.on_twos(frame) } else { frame })
   })
 
-  Film { frames, fps: plan.fps }
+  Film { ticks, fps: plan.fps }
 }
 
 fn Film.numbers(self, values: [F64]) -> Text {
@@ -50,11 +50,11 @@ fn Film.numbers(self, values: [F64]) -> Text {
 // If it appeared on the dot, rounding would often leave the frame before showing at that time.
 const lead_seconds = 0.004
 
-// Shows each frame's values in turn, and loops. Nothing is blended between frames, since a blend
-// could cut the corner of a toy.
+// Shows each frame in turn, and loops. `values` takes a tick, as do the functions that are passed
+// below. Nothing is blended between frames, since a blend could cut the corner of a toy.
 fn Film.animation(self, channel: Channel, values: fn(Int) -> List<F64>) -> Html {
-  frames = @frames.map(frame => @numbers(values(frame))).join(";")
-  seconds = (F64(@frames.size) / F64(@fps)).to_fixed(6)
+  frames = @ticks.map(tick => @numbers(values(tick))).join(";")
+  seconds = (F64(@ticks.size) / F64(@fps)).to_fixed(6)
 
   // Html can't tell that `values` is harmless. All that goes in here is numbers and constants.
   markup.any_html(
@@ -71,15 +71,15 @@ fn Film.transformed(self, channel: Channel, values: fn(Int) -> List<F64>, conten
 }
 
 pub fn Film.moved(self, to: fn(Int) -> Point, content: Html) -> Html {
-  @transformed(:translate, frame => coordinates([to(frame)]), content)
+  @transformed(:translate, tick => coordinates([to(tick)]), content)
 }
 
 pub fn Film.turned(self, degrees: fn(Int) -> F64, content: Html) -> Html {
-  @transformed(:rotate, frame => [degrees(frame)], content)
+  @transformed(:rotate, tick => [degrees(tick)], content)
 }
 
 pub fn Film.stretched(self, height: fn(Int) -> F64, content: Html) -> Html {
-  @transformed(:scale, frame => [1.0, height(frame)], content)
+  @transformed(:scale, tick => [1.0, height(tick)], content)
 }
 
 pub fn Film.line(
@@ -89,7 +89,7 @@ pub fn Film.line(
   width: F64,
   joints: fn(Int) -> List<Point>,
 ) -> Html {
-  animation = @animation(:points, frame => coordinates(joints(frame)))
+  animation = @animation(:points, tick => coordinates(joints(tick)))
   """
     <polyline id="{id}" points="{@numbers(coordinates(joints(0)))}" fill="none" stroke="{color}" stroke-width="{number(width)}">{animation}</polyline>
 
@@ -97,7 +97,7 @@ pub fn Film.line(
 }
 
 test "an animation has one value for each frame" {
-  expect Film { frames: [0, 1, 2], fps: 24 }.moved(frame => Point.at(frame, 5), "").text() == """
+  expect Film { ticks: [0, 1, 2], fps: 24 }.moved(tick => Point.at(tick, 5), "").text() == """
     <g transform="translate(0 -5)"><animateTransform attributeName="transform" type="translate" calcMode="discrete" begin="-0.004s" dur="0.125000s" repeatCount="indefinite" values="0 -5;1 -5;2 -5"/>
     </g>
     """

@@ -6,7 +6,7 @@ import ./scene { Scene }
 
 pub type Swing { corners: List<Point>, length: F64, arch: F64, least_air: F64 }
 
-// A slowed foot nears the floor so gradually that it would be drawn there before its frame. So it's
+// A slowed foot nears the floor so gradually that it would be drawn there before it lands. So it's
 // kept this share of a leg above its string, which is just under the least at any usual pace.
 const least_air_share = 0.00025
 

@@ -7,7 +7,7 @@ fn due_on(frame: Int) -> Plan {
 }
 
 fn lifts_and_landings(plan: Plan) -> List<(Int, Int)> {
-  plan.steps.map(step => (step.lift_frame, step.land_frame))
+  plan.steps.map(step => (step.lift_tick, step.land_tick))
 }
 
 test "a mark on its usual frame changes nothing" {
@@ -18,7 +18,7 @@ test "the pause keeps its share of a slowed step, and the later steps are as usu
   expect lifts_and_landings(due_on(120)) == [(18, 48), (54, 84), (90, 120), (122, 132), (134, 144)]
 }
 
-test "the most hurried step has a frame's pause and swings for four" {
+test "the most hurried step has a tick's pause and swings for four" {
   expect lifts_and_landings(due_on(27))[..3] == [(13, 17), (18, 22), (23, 27)]
   trudging = `"styles": [{"from": 0, "style": "trudge"}], "marks": [{"at": 38, "frame": 18}]`
   expect lifts_and_landings(Plan(level(600, trudging), 24))[0] == (14, 18)

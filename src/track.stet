@@ -1,31 +1,31 @@
-// A value that changes from frame to frame, given by its keyframes.
+// A value that changes from tick to tick, given by its keys.
 import ./geometry { mix }
 
-// A key may fall between two frames.
-data Key { frame: F64, value: F64 }
+// A key may fall between two ticks.
+data Key { tick: F64, value: F64 }
 
 pub type Track { keys: List<Key> }
 
 pub fn Track.new(first_value: F64) -> Track {
-  Track { keys: [Key { frame: 0.0, value: first_value }] }
+  Track { keys: [Key { tick: 0.0, value: first_value }] }
 }
 
-pub fn Track.add(edit self, frame: F64, value: F64) {
-  require frame > @keys[@keys.size - 1].frame
+pub fn Track.add(edit self, tick: F64, value: F64) {
+  require tick > @keys[@keys.size - 1].tick
 
-  @keys.push(Key { frame, value })
+  @keys.push(Key { tick, value })
 }
 
-// Keeps the latest value until this frame.
-pub fn Track.hold(edit self, frame: F64) { @add(frame, @keys[@keys.size - 1].value) }
+// Keeps the latest value until this tick.
+pub fn Track.hold(edit self, tick: F64) { @add(tick, @keys[@keys.size - 1].value) }
 
-// Returns the value on each frame. `timing` shapes the change from one key to the next.
-pub fn Track.sample(self, frame_count: Size, timing: fn(F64) -> F64) -> List<F64> {
-  List.filled_by(frame_count, frame => {
-    passed = @keys.partition_point(key => key.frame <= F64(frame))
+// Returns the value on each tick. `timing` shapes the change from one key to the next.
+pub fn Track.sample(self, tick_count: Size, timing: fn(F64) -> F64) -> List<F64> {
+  List.filled_by(tick_count, tick => {
+    passed = @keys.partition_point(key => key.tick <= F64(tick))
     before = @keys[passed - 1]
     after = @keys.get(passed) else return before.value
-    share = (F64(frame) - before.frame) / (after.frame - before.frame)
+    share = (F64(tick) - before.tick) / (after.tick - before.tick)
     mix(before.value, after.value, timing(share))
   })
 }
@@ -38,23 +38,23 @@ test "a track passes through its keys, and keeps the last value" {
   expect track.sample(5, share => share * share) == [10.0, 10.0, 12.5, 20.0, 20.0]
 }
 
-// The values within `radius` frames of this one.
-fn window(values: [F64], frame: Int, radius: Int) -> [F64] {
-  values[max(frame - radius, 0)..min(frame + radius + 1, values.size)]
+// The values within `radius` ticks of this one.
+fn window(values: [F64], tick: Int, radius: Int) -> [F64] {
+  values[max(tick - radius, 0)..min(tick + radius + 1, values.size)]
 }
 
 pub fn smoothed(values: [F64], radius: Int) -> List<F64> {
-  List.filled_by(values.size, frame => {
-    near = window(values, frame, radius)
+  List.filled_by(values.size, tick => {
+    near = window(values, tick, radius)
     near.sum() / F64(near.size)
   })
 }
 
-// A smooth curve that never goes above the limits. Each value that's averaged for a frame is the
-// lowest of a window that includes that frame.
+// A smooth curve that never goes above the limits. Each value that's averaged for a tick is the
+// lowest of a window that includes that tick.
 pub fn smoothed_below(limits: [F64], radius: Int) -> List<F64> {
-  lowest = List.filled_by(limits.size, frame => {
-    window(limits, frame, radius).min() else panic("a window holds its own frame")
+  lowest = List.filled_by(limits.size, tick => {
+    window(limits, tick, radius).min() else panic("a window holds its own tick")
   })
 
   smoothed(lowest, radius)

@@ -1,12 +1,12 @@
 // Shoots the film on twos, so that each drawing stays for two frames.
 part of plan
 
-// The frame of the film whose drawing this frame shows on twos. The pairs start again at each
+// The frame whose drawing this frame shows on twos. The pairs start again at each
 // footfall, since one on the second frame of a pair would be drawn later than it's listed.
-pub fn Plan.on_twos(self, film_frame: Size) -> Int {
-  claim max(film_frame - 1, 0) <= result <= film_frame
+pub fn Plan.on_twos(self, frame: Size) -> Int {
+  claim max(frame - 1, 0) <= result <= frame
   claim every step in @steps {
-    (step.listed_frame() <= result) == (step.listed_frame() <= film_frame)
+    (step.listed_frame() <= result) == (step.listed_frame() <= frame)
   }
 
   claim if every step in @steps { step.listed_frame() % 2 == 0 } { result % 2 == 0 }
@@ -14,16 +14,16 @@ pub fn Plan.on_twos(self, film_frame: Size) -> Int {
 
   proof holds_never_overlap(self, @steps.size)
 
-  landed = @steps.partition_point(step => step.listed_frame() <= film_frame)
-  prove @has_shown(landed, film_frame)
+  landed = @steps.partition_point(step => step.listed_frame() <= frame)
+  prove @has_shown(landed, frame)
 
-  latest = @steps.get(landed - 1) else return film_frame - film_frame % 2
+  latest = @steps.get(landed - 1) else return frame - frame % 2
   footfall = latest.listed_frame()
 
   // After a hold, the pairs count back from the next footfall. Any odd frame is then in the hold,
   // where it can't be seen.
   beat = if latest.hold() > 0 { @steps[landed].listed_frame() } else { footfall }
-  max(film_frame - (film_frame - beat).floor_mod(2), footfall)
+  max(frame - (frame - beat).floor_mod(2), footfall)
 }
 
 // Whether this is the one frame that's left over, in an odd number of them before a footfall.
@@ -43,7 +43,7 @@ pub proof fn a_drawing_stays_for_two_frames(plan: Plan, frame: Int) {
     == (plan.on_twos(frame) == frame and not plan.is_left_over(frame))
 
   holds_never_overlap(plan, plan.steps.size)
-  count = plan.steps.find_where(step => frame < step.land_frame + step.held) else plan.steps.size
+  count = plan.steps.find_where(step => frame < step.land_tick + step.held) else plan.steps.size
   prove plan.has_shown(count, frame)
 }
 
@@ -52,9 +52,9 @@ pub proof fn a_foot_lands_on_its_listed_frame_on_twos(plan: Plan, index: Int) {
   require 0 <= index < plan.steps.size
 
   spec step = plan.steps[index]
-  claim plan.placement(step.foot, plan.shown_at(plan.on_twos(step.listed_frame() - 1)))
+  claim plan.placement(step.foot, plan.tick_shown(plan.on_twos(step.listed_frame() - 1)))
     == :swinging(step)
-  claim plan.placement(step.foot, plan.shown_at(plan.on_twos(step.listed_frame())))
+  claim plan.placement(step.foot, plan.tick_shown(plan.on_twos(step.listed_frame())))
     == :planted(step.to)
 
   holds_never_overlap(plan, plan.steps.size)
@@ -66,7 +66,7 @@ pub proof fn no_hold_is_cut_short_on_twos(plan: Plan, index: Int, frame: Size) {
 
   spec step = plan.steps[index]
   claim if 0 <= frame - step.listed_frame() <= step.hold() {
-    plan.shown_at(plan.on_twos(frame)) == step.land_frame
+    plan.tick_shown(plan.on_twos(frame)) == step.land_tick
   }
 
   holds_never_overlap(plan, plan.steps.size)
