@@ -80,7 +80,7 @@ fn top_edges(plan: Plan, figures: [Bounds], height: F64) -> List<F64> {
 fn follow(plan: Plan, measure: fn(Int) -> Int) -> List<F64> {
   var track = Track(F64(measure(plan.scene.start)))
   for i, step in plan.steps {
-    if i == 0 { track.hold(F64(step.lift_tick)) }
+    if i == 0 { track.keep_until(F64(step.lift_tick)) }
     track.add(F64(step.land_tick), F64(measure(step.support) + measure(step.to)) / 2.0)
   }
 

@@ -83,7 +83,9 @@ fn pitch_track(plan: Plan, foot: Foot) -> Track {
     work = footwork(step.style)
 
     // The heel starts to rise halfway through the other foot's swing.
-    track.hold(if i == 0 { F64(step.lift_tick) / 2.0 } else { plan.steps[i - 1].tick_at(0.5) })
+    track.keep_until(
+      if i == 0 { F64(step.lift_tick) / 2.0 } else { plan.steps[i - 1].tick_at(0.5) }
+    )
     track.add(F64(step.lift_tick), work.pushing)
     track.add(F64(step.land_tick), landing_pitch(plan, step))
     settled = plan.steps.get(i + 1)?.tick_at(0.15) else step.tick_at(1.4)

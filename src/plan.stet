@@ -28,13 +28,17 @@ pub data Step {
   to: Int,
   lift_tick: Int,
   land_tick: Int,
-  usual_ticks: Int,    // its length, with the pause before it, if it isn't hurried or slowed
-  mark: Mark? = none,  // the one that it lands on
-  held: Int = 0,       // the total of the holds before this step
+  usual_ticks: Int,        // its length, with the pause before it, if it isn't hurried or slowed
+  mark: Mark? = none,      // the one that it lands on
+  earlier_holds: Int = 0,  // their total, in frames
 }
 
 // The frame on which the foot lands.
-pub fn Step.listed_frame(self) -> Int { @land_tick + @held }
+pub fn Step.listed_frame(self) -> Int { @land_tick + @earlier_holds }
+
+// The claims' own statement of the same frame. They don't call `listed_frame` for it, so that a
+// slip there would break a proof, and not change what's proved.
+pub spec fn Step.landing_frame(self) -> Int { @land_tick + @earlier_holds }
 
 // How many more frames the figure freezes for once it has landed.
 pub fn Step.hold(self) -> Int { @mark?.hold else 0 }
@@ -123,8 +127,9 @@ spec fn knows_its_marks(scene: Scene, steps: [Step]) -> Bool {
 
 spec fn counts_holds(steps: [Step]) -> Bool {
   every i, step in steps {
-    0 <= step.held <= i * max_frames
-      and step.held == if i == 0 { 0 } else { steps[i - 1].held + steps[i - 1].hold() }
+    0 <= step.earlier_holds <= i * max_frames
+      and step.earlier_holds
+        == if i == 0 { 0 } else { steps[i - 1].earlier_holds + steps[i - 1].hold() }
   }
 }
 
@@ -168,7 +173,7 @@ fn schedule(scene: Scene, heels: [Int], fps: FrameRate) -> List<Step> {
   claim knows_its_marks(scene, result) and counts_holds(result) and are_usual(result)
   claim last_heel(scene, result) == heels[heels.size - 1]
 
-  var steps = List<Step>(), tick = to_ticks(opening_ms, fps), held = 0
+  var steps = List<Step>(), tick = to_ticks(opening_ms, fps), earlier_holds = 0
   if heels.size == 1 { return steps }
 
   for i in 0..heels.size {
@@ -183,7 +188,8 @@ fn schedule(scene: Scene, heels: [Int], fps: FrameRate) -> List<Step> {
       steps[i - 1].land_tick == tick and steps[i - 1].foot == foot_for(i - 1)
     }
 
-    invariant held == if i == 0 { 0 } else { steps[i - 1].held + steps[i - 1].hold() }
+    invariant earlier_holds
+      == if i == 0 { 0 } else { steps[i - 1].earlier_holds + steps[i - 1].hold() }
 
     from = heels[max(i - 1, 0)]
     to = heels[min(i + 1, heels.size - 1)]
@@ -204,10 +210,10 @@ fn schedule(scene: Scene, heels: [Int], fps: FrameRate) -> List<Step> {
       land_tick: tick,
       usual_ticks: pause + swing,
       mark,
-      held,
+      earlier_holds,
     })
 
-    held += steps[i].hold()
+    earlier_holds += steps[i].hold()
   }
 
   steps

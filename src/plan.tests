@@ -89,7 +89,7 @@ test "on twos, the pairs start again at each footfall" {
 
 test "on twos, a figure with nowhere to go is drawn on the even frames" {
   plan = Plan(level(200, `"end": 0`), 1)
-  expect plan.drawings(0, plan.film_length()) == [0, 0, 2]
+  expect plan.drawings(0, plan.frame_count()) == [0, 0, 2]
 }
 
 test "on twos, a hold takes up an odd frame, so that no drawing is seen for just one" {

@@ -18,7 +18,7 @@ const straightening_seconds = 0.7
 // This is 0 until the last footfall, and then rises to 1.
 pub fn ending(plan: Plan) -> List<F64> {
   var track = Track(0.0)
-  track.hold(F64(plan.stop_tick()))
+  track.keep_until(F64(plan.stop_tick()))
   track.add(F64(plan.stop_tick()) + straightening_seconds * F64(plan.fps), 1.0)
   track.sample(plan.tick_count(), ease)
 }

@@ -30,12 +30,12 @@ pub table Channel | opening: Str {
 pub data Film { ticks: List<Int>, fps: FrameRate, places: Int = usual_places }
 
 pub fn Film.of(plan: Plan, is_on_twos: Bool = false) -> Film {
-  claim result.fps == plan.fps and result.ticks.size == plan.film_length()
+  claim result.fps == plan.fps and result.ticks.size == plan.frame_count()
   claim every frame, shown in result.ticks {
     shown == plan.tick_shown(if is_on_twos { plan.on_twos(frame) } else { frame })
   }
 
-  ticks = List.filled_by(plan.film_length(), frame => {
+  ticks = List.filled_by(plan.frame_count(), frame => {
     plan.tick_shown(if is_on_twos { plan.on_twos(frame) } else { frame })
   })
 

@@ -13,7 +13,7 @@ pub spec fn are_usual(steps: [Step]) -> Bool {
   steps.size <= max_extent + 1 and every step in steps {
     5 <= step.usual_ticks <= max_step_ticks
       and 0 <= step.lift_tick <= step.land_tick <= step.lift_tick + step.usual_ticks
-      and 0 <= step.held <= max_extent * max_frames
+      and 0 <= step.earlier_holds <= max_extent * max_frames
   }
 }
 
@@ -33,7 +33,7 @@ spec fn is_retiming(steps: [Step], usual: [Step], start: Int) -> Bool {
 
 pub spec fn are_on_time(steps: [Step]) -> Bool {
   every step in steps {
-    if step.mark is some(mark) and mark.frame is some(frame) { step.land_tick + step.held == frame }
+    if step.mark is some(mark) and mark.frame is some(frame) { step.landing_frame() == frame }
   }
 }
 
@@ -61,17 +61,18 @@ pub fn retime(usual: [Step], opening: Int) -> List<Step> {
     mark = step.mark else continue
     frame = mark.frame else continue
     run = usual[steps.size..i + 1]
-    earliest = start + fewest_ticks(run) + step.held
-    if frame < earliest {
+    earliest_frame = start + fewest_ticks(run) + step.earlier_holds
+    if frame < earliest_frame {
       fail invalid(
         "marks",
         mark.index,
-        "frame {frame} is too early, and the earliest is {earliest}",
+        "frame {frame} is too early, and the earliest is {earliest_frame}",
       )
     }
 
-    steps.append(fitted(run, start, frame - step.held - start))
-    start = frame - step.held
+    land_tick = frame - step.earlier_holds
+    steps.append(fitted(run, start, land_tick - start))
+    start = land_tick
   }
 
   for i in steps.size..usual.size {

@@ -17,7 +17,7 @@ pub fn Track.add(edit self, tick: F64, value: F64) {
 }
 
 // Keeps the latest value until this tick.
-pub fn Track.hold(edit self, tick: F64) { @add(tick, @keys[@keys.size - 1].value) }
+pub fn Track.keep_until(edit self, tick: F64) { @add(tick, @keys[@keys.size - 1].value) }
 
 // Returns the value on each tick. `timing` shapes the change from one key to the next.
 pub fn Track.sample(self, tick_count: Size, timing: fn(F64) -> F64) -> List<F64> {
@@ -32,7 +32,7 @@ pub fn Track.sample(self, tick_count: Size, timing: fn(F64) -> F64) -> List<F64>
 
 test "a track passes through its keys, and keeps the last value" {
   var track = Track(10.0)
-  track.hold(1.0)
+  track.keep_until(1.0)
   track.add(3.0, 20.0)
   expect track.sample(5, share => share) == [10.0, 10.0, 15.0, 20.0, 20.0]
   expect track.sample(5, share => share * share) == [10.0, 10.0, 12.5, 20.0, 20.0]

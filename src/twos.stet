@@ -38,12 +38,12 @@ spec fn Plan.is_left_over(self, frame: Int) -> Bool {
 
 // A drawing first shows on its own frame, and stays for the next unless it's left over.
 pub proof fn a_drawing_stays_for_two_frames(plan: Plan, frame: Int) {
-  require 0 <= frame < plan.film_length()
+  require 0 <= frame < plan.frame_count()
   claim (plan.on_twos(frame + 1) == frame)
     == (plan.on_twos(frame) == frame and not plan.is_left_over(frame))
 
   holds_never_overlap(plan, plan.steps.size)
-  count = plan.steps.find_where(step => frame < step.land_tick + step.held) else plan.steps.size
+  count = plan.steps.find_where(step => frame < step.landing_frame()) else plan.steps.size
   prove plan.has_shown(count, frame)
 }
 
