@@ -1,11 +1,5 @@
+import ./readback { animation_of }
 import ./samples { level }
-
-// The values of the first animation after this id, one for each frame.
-fn frames_of(svg: Str, id: Str) -> List<Text> {
-  (_, some(element)) = svg.cut_text("id=\"{id}\"") else panic("no such id")
-  (_, some(values)) = element.cut_text(`values="`) else panic("no animation")
-  values.cut('"').0.split(';').map(value => "{value}")
-}
 
 fn drawn(plan: Plan) -> Text { draw_jester(plan, Film.of(plan)).xml() }
 
@@ -13,7 +7,7 @@ test "every moving part has a value for each frame" {
   plan = Plan(level(160), 24)
   svg = drawn(plan)
   part = each("left-leg", "right-leg", "left-arm", "right-arm", "left-shoe", "right-shoe")
-  expect frames_of(svg, part).size == 91
+  expect animation_of(svg, part).size == 91
   expect svg.count(`dur="3.791667s"`) == svg.count("<animate")
 }
 
@@ -23,7 +17,7 @@ test "each shoe is drawn on its foothold from the frame that's listed" {
   svg = drawn(plan)
   expect plan.steps.map(step => step.to) == [49, 98, 147, 147]
   for step in plan.steps {
-    balls = frames_of(svg, "{step.foot.name}-shoe")
+    balls = animation_of(svg, "{step.foot.name}-shoe")
     expect balls.find("{step.to + 15}.84 0") == step.listed_frame()
   }
 }
@@ -33,7 +27,7 @@ test "each leg is drawn down to its own shoe, and the other side's hand leads" {
   svg = drawn(plan)
   frame = plan.steps[2].listed_frame()
   end_x = ["left-leg", "right-leg", "left-arm", "right-arm"].map(id => {
-    frames_of(svg, id)[frame].split(' ').get(4)?.to_float() else panic("a limb has three joints")
+    animation_of(svg, id)[frame].split(' ').get(4)?.to_float() else panic("a limb has three joints")
   })
 
   expect F64(plan.steps[2].to) < end_x[0] < F64(plan.steps[2].to + 24)
@@ -47,7 +41,7 @@ test "the slowest and lowest scuff is drawn off the floor until its listed frame
     `"body": {"leg": 5, "foot": 5}, "styles": [{"from": 0, "style": "trudge"}], "marks": [{"at": 2, "frame": 4000}]`,
   )
   plan = Plan(scene, 24)
-  balls = frames_of(drawn(plan), "left-shoe")
+  balls = animation_of(drawn(plan), "left-shoe")
   heights = balls.map(ball => ball.cut(' ').1?.to_float() else panic("a point has two numbers"))
   lift = plan.steps[0].lift_tick  // With no holds, each frame shows the tick of its own number.
   expect heights[lift + 1] < -0.001 and heights[3999] < heights[4000] - 0.001

@@ -1,6 +1,7 @@
 import codec
 import sha256 { sha256 }
 import server/scenarios { CommandResult, read_file, run_command }
+import ./readback { animations }
 
 const stair =
   `{"floor": [{"to": 100}, {"to": 160, "height": 10}], "styles": [{"from": 100, "style": "sneak"}]}`
@@ -20,6 +21,8 @@ fn with_tool(scene: fn()) {
   files = [("stair", stair), ("blocked", blocked), ("empty", `{"floor": []}`)]
   scenarios.run(main, autostart: false, files: files.map(x => (x.0, x.1.bytes)), scene)
 }
+
+fn saved(file: Str) -> Text { read_file(file) else panic("the file wasn't saved") }
 
 fn failure(exit_code: u8, message: Str) -> CommandResult {
   CommandResult { exit_code, stderr: "footsteps: {message}\n" }
@@ -150,14 +153,6 @@ test "an output that can't be saved is reported" with scenarios {
   })
 }
 
-// The values of each of a picture's animations, frame by frame.
-fn animations(file: Str) -> List<List<Text>> {
-  svg = read_file(file) else panic("no picture was saved")
-  svg.split_text(` values="`)
-    .list()[1..]
-    .map(rest => { rest.cut('"').0.split(';').map(value => "{value}") })
-}
-
 // Checks a scene whose footfalls are all on even frames. The rows have a space between them.
 fn expect_even_pairs(source: Str, rows: Str, fps: Int = 24, exit_code: u8 = 0) {
   scenarios.run(main, autostart: false, files: [("scene", source.bytes)], () => {
@@ -165,8 +160,8 @@ fn expect_even_pairs(source: Str, rows: Str, fps: Int = 24, exit_code: u8 = 0) {
     run = run_command("scene -o twos --fps {fps} --twos")
     expect run.exit_code == exit_code and run.stdout == list
     expect run == run_command("scene -o ones --fps {fps}")
-    expect animations("twos")
-      == animations("ones").map(ones => List.filled_by(ones.size, frame => ones[frame / 2 * 2]))
+    expect animations(saved("twos")) == animations(saved("ones"))
+      .map(ones => List.filled_by(ones.size, frame => ones[frame / 2 * 2]))
 
     expect run_command("--twos scene -o again --fps {fps} --footfalls list").stdout == ""
     expect read_file("list") == list and read_file("again") == read_file("twos")
