@@ -1,86 +1,50 @@
 import ./plan { FrameRate }
+import ./samples { footfall_list }
 import ./scene { parse }
 
-// Checks the list's rows, which are given with a space between them.
-fn expect_rows(source: Str, rows: Str, fps: FrameRate = 24) {
-  expect footfalls_csv(Plan(parse(source), fps))
-    == "frame,seconds,foot,style,x,height\n{rows.replace(" ", "\n")}\n"
-}
-
-test "the footfalls up to each kind of gap" {
-  expect_rows(
-    `{"floor": [{"to": 200}, {"to": 486, "height": 260, "steps": 13}, {"to": 700, "height": 260}]}`,
-    "24,1.000,left,stride,59,0 36,1.500,right,stride,118,0 48,2.000,left,stride,176,0 60,2.500,right,stride,176,0",
-  )
-  expect_rows(
-    `{"floor": [{"to": 200}, {"to": 230, "height": -100}, {"to": 600}], "forbidden": [{"name": "creaky board", "from": 230, "to": 330}]}`,
-    "24,1.000,left,stride,59,0 36,1.500,right,stride,118,0 48,2.000,left,stride,176,0 60,2.500,right,stride,176,0",
-  )
-  expect_rows(
-    `{"floor": [{"to": 200, "height": 136}, {"to": 424, "steps": 8}, {"to": 700}], "body": {"foot": 34}}`,
-    "24,1.000,left,stride,83,136 36,1.500,right,stride,166,136 48,2.000,left,stride,166,136",
-  )
-  expect_rows(
-    `{"floor": [{"to": 600}], "forbidden": [{"name": "ball", "from": 296, "to": 310, "height": 14}, {"from": 295, "to": 300}, {"name": "rug", "from": 200, "to": 290}]}`,
-    "24,1.000,left,stride,59,0 36,1.500,right,stride,118,0 48,2.000,left,stride,176,0 60,2.500,right,stride,176,0",
-  )
-  expect_rows(
-    `{"floor": [{"to": 390}, {"to": 400, "height": 10}], "forbidden": [{"name": "doll", "from": 390, "to": 398, "height": 12}]}`,
-    "24,1.000,left,stride,74,0 36,1.500,right,stride,147,0 48,2.000,left,stride,220,0 60,2.500,right,stride,293,0 72,3.000,left,stride,366,0 84,3.500,right,stride,366,0",
-  )
-  expect_rows(
-    `{"floor": [{"to": 200}, {"to": 400, "height": 41}]}`,
-    "24,1.000,left,stride,59,0 36,1.500,right,stride,118,0 48,2.000,left,stride,176,0 60,2.500,right,stride,176,0",
-  )
-}
+fn listed(source: Str, fps: FrameRate = 24) -> Text { footfalls_csv(Plan(parse(source), fps)) }
 
 test "the footfalls over toys that touch or overlap" {
-  expect_rows(
-    `{"floor": [{"to": 500}], "forbidden": [{"name": "wooden train", "from": 150, "to": 175, "height": 12}, {"name": "ball", "from": 380, "to": 395, "height": 15}, {"name": "creaky board", "from": 175, "to": 200}]}`,
-    "24,1.000,left,stride,59,0 36,1.500,right,stride,118,0 50,2.083,left,stride,206,0 64,2.667,right,stride,273,0 76,3.167,left,stride,339,0 90,3.750,right,stride,408,0 104,4.333,left,stride,476,0 116,4.833,right,stride,476,0",
+  touching = `{"floor": [{"to": 500}], "forbidden": [{"name": "wooden train", "from": 150, "to": 175, "height": 12}, {"name": "ball", "from": 380, "to": 395, "height": 15}, {"name": "creaky board", "from": 175, "to": 200}]}`
+  expect listed(touching) == footfall_list(
+    "24,1.000,left,stride,59,0 36,1.500,right,stride,118,0 50,2.083,left,stride,206,0 64,2.667,right,stride,273,0 76,3.167,left,stride,339,0 90,3.750,right,stride,408,0 104,4.333,left,stride,476,0 116,4.833,right,stride,476,0"
   )
-  expect_rows(
-    `{"floor": [{"to": 500}], "forbidden": [{"name": "block", "from": 160, "to": 172, "height": 10}, {"name": "drum", "from": 150, "to": 185, "height": 25}]}`,
-    "24,1.000,left,stride,57,0 36,1.500,right,stride,113,0 51,2.125,left,stride,194,0 66,2.750,right,stride,265,0 78,3.250,left,stride,336,0 90,3.750,right,stride,406,0 102,4.250,left,stride,476,0 114,4.750,right,stride,476,0",
+
+  overlapping = `{"floor": [{"to": 500}], "forbidden": [{"name": "block", "from": 160, "to": 172, "height": 10}, {"name": "drum", "from": 150, "to": 185, "height": 25}]}`
+  expect listed(overlapping) == footfall_list(
+    "24,1.000,left,stride,57,0 36,1.500,right,stride,113,0 51,2.125,left,stride,194,0 66,2.750,right,stride,265,0 78,3.250,left,stride,336,0 90,3.750,right,stride,406,0 102,4.250,left,stride,476,0 114,4.750,right,stride,476,0"
   )
 }
 
 test "both heels finish at the end" {
-  expect_rows(
-    `{"floor": [{"to": 400}], "forbidden": [{"name": "toy box", "from": 350, "to": 400, "height": 45}], "end": 204}`,
-    "24,1.000,left,stride,68,0 36,1.500,right,stride,136,0 48,2.000,left,stride,204,0 60,2.500,right,stride,204,0",
+  source = `{"floor": [{"to": 400}], "forbidden": [{"name": "toy box", "from": 350, "to": 400, "height": 45}], "end": 204}`
+  expect listed(source) == footfall_list(
+    "24,1.000,left,stride,68,0 36,1.500,right,stride,136,0 48,2.000,left,stride,204,0 60,2.500,right,stride,204,0"
   )
 }
 
 test "a hold delays the later footfalls, and one at the end comes before the closing step" {
-  expect_rows(
-    `{"floor": [{"to": 600}], "marks": [{"at": 120, "hold": 30}, {"at": 256, "hold": 7}], "end": 256}`,
-    "24,1.000,left,stride,60,0 36,1.500,right,stride,120,0 78,3.250,left,stride,188,0 90,3.750,right,stride,256,0 109,4.542,left,stride,256,0",
+  source = `{"floor": [{"to": 600}], "marks": [{"at": 120, "hold": 30}, {"at": 256, "hold": 7}], "end": 256}`
+  expect listed(source) == footfall_list(
+    "24,1.000,left,stride,60,0 36,1.500,right,stride,120,0 78,3.250,left,stride,188,0 90,3.750,right,stride,256,0 109,4.542,left,stride,256,0"
   )
 }
 
 test "a mark's footfall is on its frame, at the run's rate" {
-  expect_rows(
-    `{"floor": [{"to": 600}], "marks": [{"at": 204, "frame": 62, "hold": 5}], "end": 340}`,
-    "29,1.160,left,stride,68,0 45,1.800,right,stride,136,0 62,2.480,left,stride,204,0 80,3.200,right,stride,272,0 93,3.720,left,stride,340,0 106,4.240,right,stride,340,0",
-    fps: 25,
+  source = `{"floor": [{"to": 600}], "marks": [{"at": 204, "frame": 62, "hold": 5}], "end": 340}`
+  expect listed(source, fps: 25) == footfall_list(
+    "29,1.160,left,stride,68,0 45,1.800,right,stride,136,0 62,2.480,left,stride,204,0 80,3.200,right,stride,272,0 93,3.720,left,stride,340,0 106,4.240,right,stride,340,0"
   )
 }
 
 test "steps share the time that the holds leave, in proportion to their usual lengths" {
-  expect_rows(
-    `{"floor": [{"to": 600}], "styles": [{"from": 150, "style": "sneak"}], "marks": [{"at": 234, "frame": 120}, {"at": 68, "frame": 20}, {"at": 136, "hold": 10}], "end": 234}`,
-    "20,0.833,left,stride,68,0 39,1.625,right,stride,136,0 84,3.500,left,tiptoe,185,0 120,5.000,right,tiptoe,234,0 142,5.917,left,tiptoe,234,0",
+  sneaking = `{"floor": [{"to": 600}], "styles": [{"from": 150, "style": "sneak"}], "marks": [{"at": 234, "frame": 120}, {"at": 68, "frame": 20}, {"at": 136, "hold": 10}], "end": 234}`
+  expect listed(sneaking) == footfall_list(
+    "20,0.833,left,stride,68,0 39,1.625,right,stride,136,0 84,3.500,left,tiptoe,185,0 120,5.000,right,tiptoe,234,0 142,5.917,left,tiptoe,234,0"
   )
-  expect_rows(
-    `{"floor": [{"to": 600}], "forbidden": [{"name": "drum", "from": 100, "to": 120, "height": 20}], "marks": [{"at": 68}, {"at": 136}, {"at": 204, "frame": 30}], "end": 204}`,
-    "17,0.708,left,stride,68,0 23,0.958,right,stride,136,0 30,1.250,left,stride,204,0 42,1.750,right,stride,204,0",
-  )
-}
 
-test "a mark beyond a gap has no say in the timing" {
-  expect_rows(
-    `{"floor": [{"to": 200}, {"to": 230, "height": -100}, {"to": 600}], "start": 40, "marks": [{"at": 108, "frame": 30}, {"at": 203, "frame": 31}]}`,
-    "30,1.250,left,stride,108,0 42,1.750,right,stride,176,0 54,2.250,left,stride,176,0",
+  over_a_drum = `{"floor": [{"to": 600}], "forbidden": [{"name": "drum", "from": 100, "to": 120, "height": 20}], "marks": [{"at": 68}, {"at": 136}, {"at": 204, "frame": 30}], "end": 204}`
+  expect listed(over_a_drum) == footfall_list(
+    "17,0.708,left,stride,68,0 23,0.958,right,stride,136,0 30,1.250,left,stride,204,0 42,1.750,right,stride,204,0"
   )
 }

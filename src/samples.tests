@@ -21,6 +21,11 @@ pub fn all_in(style: Style) -> Scene {
 // All that stands still in a scene's picture, as SVG.
 pub fn drawn_scenery(scene: Scene) -> Text { draw_scenery(Plan(scene, 24), 50).xml() }
 
+// A whole list of footfalls, from its rows with a space between them.
+pub fn footfall_list(rows: Str) -> Text {
+  "frame,seconds,foot,style,x,height\n" + rows.words().map(row => "{row}\n").join("")
+}
+
 type Run = Int where 1 <= it <= 70
 type Rise = Int where -45 <= it <= 45
 type ToyHeight = Int where 0 <= it <= 45
