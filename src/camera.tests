@@ -1,3 +1,4 @@
+import ./named_scenes { long_legs_at_the_far_wall }
 import ./plan { FrameRate }
 import ./samples { Build, Cues, Pieces, dash, level, planned }
 import ./scene { parse }
@@ -108,7 +109,7 @@ test "long legs stay in view on steep stairs, where the pace changes suddenly" {
 test "a long leg's knee stays in view at the far wall, going up or down" {
   scene = parse(
     each(
-      `{"floor": [{"to": 3000}, {"to": 3010, "height": 500, "steps": 2}], "body": {"leg": 500, "foot": 5, "torso": 5, "arm": 5, "head": 5}, "styles": [{"from": 0, "style": "sneak"}]}`,
+      long_legs_at_the_far_wall,
       `{"floor": [{"to": 2652}, {"to": 2663, "height": -208}], "body": {"leg": 442, "foot": 7, "torso": 13, "arm": 13, "head": 7}, "styles": [{"from": 0, "style": "sneak"}]}`,
     )
   )

@@ -1,4 +1,5 @@
 import ./body { Part }
+import ./named_scenes { hold_going_downstairs, holds_going_upstairs }
 import ./samples { drawn_scenery, level }
 import ./scene { parse }
 
@@ -85,12 +86,7 @@ fn are_apart(a: DrawnFlag, b: DrawnFlag) -> Bool {
 }
 
 test "a hold on the stairs is clear of the next mark, going down or up" {
-  flags = flags_in(
-    each(
-      `{"floor": [{"to": 100, "height": 60}, {"to": 220, "steps": 4}, {"to": 400}], "marks": [{"at": 100, "hold": 12}, {"at": 135}]}`,
-      `{"floor": [{"to": 200}, {"to": 320, "height": 60, "steps": 4}, {"to": 500, "height": 60}], "marks": [{"at": 68}, {"at": 200, "hold": 12}, {"at": 235, "hold": 120}]}`,
-    )
-  )
+  flags = flags_in(each(hold_going_downstairs, holds_going_upstairs))
   [.., held, next] = flags else panic("there are two marks or more")
   expect held.words is not none and are_apart(held, next)
 }

@@ -1,3 +1,4 @@
+import ./named_scenes { sneak_due_on }
 import ./plan { FrameRate }
 import ./samples { footfall_list }
 import ./scene { parse }
@@ -38,8 +39,7 @@ test "a mark's footfall is on its frame, at the run's rate" {
 }
 
 test "steps share the time that the holds leave, in proportion to their usual lengths" {
-  sneaking = `{"floor": [{"to": 600}], "styles": [{"from": 150, "style": "sneak"}], "marks": [{"at": 234, "frame": 120}, {"at": 68, "frame": 20}, {"at": 136, "hold": 10}], "end": 234}`
-  expect listed(sneaking) == footfall_list(
+  expect listed(sneak_due_on(120)) == footfall_list(
     "20,0.833,left,stride,68,0 39,1.625,right,stride,136,0 84,3.500,left,tiptoe,185,0 120,5.000,right,tiptoe,234,0 142,5.917,left,tiptoe,234,0"
   )
 
