@@ -1,14 +1,12 @@
 #!/usr/bin/env python3
 """Opens the picture in Chromium, and goes to each listed footfall as a frame grabber would."""
-import csv
 import json
 import os
 import subprocess
 from pathlib import Path
 
-from chromium import evaluate
-
-EXAMPLES = Path(__file__).resolve().parent.parent / "examples"
+from helpers.chromium import evaluate
+from helpers.program import EXAMPLES, footfalls
 
 # Returns the times at which the shoe isn't where the listed frame has it.
 SEEK = """
@@ -31,7 +29,6 @@ function run() {
 
 for name, fps, *options in (("nursery", 24), ("nursery", 25), ("nursery", 120), ("cradle", 24), ("nursery", 25, "--twos")):
     command = [os.environ["PROGRAM"], EXAMPLES / f"{name}.json", "-o", "walk.svg", "--fps", str(fps), *options]
-    listed = subprocess.run(command, capture_output=True, text=True, check=True, timeout=120).stdout
-    rows = list(csv.DictReader(listed.splitlines()))
+    rows = footfalls(subprocess.run(command, capture_output=True, text=True, check=True, timeout=120))
     missed = evaluate(f"const fps = {fps}, rows = {json.dumps(rows)};{SEEK}", Path("walk.svg").read_text())
     assert rows and not missed, f"in {name} at {fps} fps, the listed frame isn't showing at {missed}"

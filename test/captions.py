@@ -1,14 +1,13 @@
 #!/usr/bin/env python3
 """Has Chromium measure the words at a gap, which have to be clear of the figure on every frame, and in
 view from its last footfall on."""
-import csv
 import itertools
 import json
 from pathlib import Path
 
-from checks import run_program
-from chromium import evaluate
-from model import DEFAULT_BODY
+from helpers.chromium import evaluate
+from helpers.model import DEFAULT_BODY
+from helpers.program import footfalls, run_program
 
 MEASURE = """
 function run() {
@@ -93,7 +92,7 @@ for scene, fps in runs:
     run = run_program(scene, fps)
     assert run.returncode == 1, run
     pictures.append(Path("walk.svg").read_text())
-    stop = max((int(row["frame"]) for row in csv.DictReader(run.stdout.splitlines())), default=0)
+    stop = max((int(row["frame"]) for row in footfalls(run)), default=0)
     films.append({"fps": fps, "stop": stop, "texts": 5 if scene.get("forbidden") else 2})
 
 faults = evaluate(f"const films = {json.dumps(films)};{MEASURE}", "".join(pictures))

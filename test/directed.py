@@ -4,20 +4,20 @@
 An argument sets how many random scenes are tried.
 """
 import bisect
-import csv
 import hashlib
 import random
 import sys
 from collections import Counter
 from pathlib import Path
 
-from checks import check, example, run_program
-from model import Model
-from scenes import random_scene
+from helpers.checks import check
+from helpers.model import Model
+from helpers.program import example, footfalls, run_program
+from helpers.scenes import random_scene
 
 
 def heels_of(scene, fps):
-    return [int(row["x"]) for row in csv.DictReader(run_program(scene, fps).stdout.splitlines())]
+    return [int(row["x"]) for row in footfalls(run_program(scene, fps))]
 
 
 def place_marks(rng, scene):
@@ -91,7 +91,7 @@ assert hashlib.sha256(written).hexdigest().startswith("8d0b8feee1ec1bae"), "the 
 # The latest frame and the longest hold.
 marks = [{"at": 68, "frame": 100000, "hold": 100000}]
 run = run_program({"floor": [{"to": 92}], "marks": marks}, 24)
-assert [row["frame"] for row in csv.DictReader(run.stdout.splitlines())] == ["100000", "200012"], run
+assert [row["frame"] for row in footfalls(run)] == ["100000", "200012"], run
 assert run.returncode == 0 and ">R 200012<" in Path("walk.svg").read_text()
 
 for fps in (12, 24, 30):

@@ -9,10 +9,10 @@ import random
 import sys
 from xml.etree import ElementTree
 
-from checks import example, run_program
-from drawing import joints, numbers
-from figure import figure_boxes
-from model import DEFAULT_BODY
+from helpers.drawing import joints, numbers
+from helpers.figure import figure_boxes
+from helpers.model import DEFAULT_BODY
+from helpers.program import example, run_program
 
 STYLES = ("stride", "trudge", "tiptoe")
 

@@ -7,8 +7,9 @@ import random
 import sys
 from collections import Counter
 
-from checks import check, example
-from scenes import LONGEST, random_scene
+from helpers.checks import check
+from helpers.program import example
+from helpers.scenes import LONGEST, random_scene
 
 for fps in (1, 24, 30, 120):
     assert check(example("nursery"), fps)["got across"]

@@ -1,5 +1,5 @@
 """Scene files for walks.py."""
-from model import DEFAULT_BODY, Model
+from helpers.model import DEFAULT_BODY, Model
 
 STYLES = ("stride", "trudge", "tiptoe", "walk", "sneak")
 NAMES = (None, "", "ball", "creaky board", 'Zoë\'s "<b>"', "a\r\nb\x85c\u2028\x1b[31m", "very " * 300 + "long")

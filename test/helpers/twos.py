@@ -2,7 +2,7 @@
 import re
 from xml.etree import ElementTree
 
-from drawing import check_drawing
+from helpers.drawing import check_drawing
 
 VALUES = re.compile(r' values="([^"]*)"')
 

@@ -1,17 +1,13 @@
 """Runs the built program on one scene, and checks the rules against the files that it writes."""
-import csv
 import json
-import os
-import subprocess
 import sys
 from pathlib import Path
 from xml.etree import ElementTree
 
-from drawing import SIDES, check_drawing
-from model import Model
-from twos import check_twos
-
-EXAMPLES = Path(__file__).resolve().parent.parent / "examples"
+from helpers.drawing import SIDES, check_drawing
+from helpers.model import Model
+from helpers.program import footfalls, run_program
+from helpers.twos import check_twos
 
 
 def check_list(model, fps, rows):
@@ -37,13 +33,6 @@ def check_list(model, fps, rows):
     return front
 
 
-def run_program(scene, fps, *options):
-    Path("scene.json").write_text(json.dumps(scene))
-    Path("walk.svg").unlink(missing_ok=True)
-    command = [os.environ["PROGRAM"], "scene.json", "-o", "walk.svg", "--fps", str(fps), *options]
-    return subprocess.run(command, capture_output=True, text=True)
-
-
 def check(scene, fps, also_on_twos=False):
     """Returns 1 for each notable case that this walk met, and 0 for the others."""
     run = run_program(scene, fps)
@@ -53,7 +42,7 @@ def check(scene, fps, also_on_twos=False):
     in_the_way = model.in_the_way(gap[0]) if gap else []
     try:
         assert run.returncode == (1 if gap else 0), run.stderr
-        rows = list(csv.DictReader(run.stdout.splitlines()))
+        rows = footfalls(run)
         skipped = model.skipped_styles([int(row["x"]) for row in rows])
         messages = run.stderr.splitlines()
         if gap:
@@ -87,7 +76,3 @@ def check(scene, fps, also_on_twos=False):
         "walked on the longest legs": model.leg == 500 and rows,
     }
     return {name: int(bool(is_met)) for name, is_met in cases.items()}
-
-
-def example(name):
-    return json.loads((EXAMPLES / f"{name}.json").read_text())
