@@ -9,10 +9,10 @@ import random
 import sys
 from xml.etree import ElementTree
 
-from helpers.drawing import joints, numbers
 from helpers.figure import figure_boxes
 from helpers.model import DEFAULT_BODY
 from helpers.program import example, run_program
+from helpers.svg import joints, numbers
 
 STYLES = ("stride", "trudge", "tiptoe")
 
@@ -23,8 +23,13 @@ def check(scene, fps):
     svg = ElementTree.parse("walk.svg").getroot()
     _, _, width, height = numbers(svg.get("viewBox"))
     for frame, ([shift], box) in enumerate(zip(joints(svg, "camera"), figure_boxes(svg), strict=True)):
-        x, y = shift.real, -shift.imag
-        spare = {"left": box.left + x, "right": width - box.right - x, "top": box.top + y, "bottom": height - box.bottom - y}
+        left, top = -shift.real, -shift.imag
+        spare = {
+            "left": box.left - left,
+            "right": left + width - box.right,
+            "bottom": box.bottom - (top - height),
+            "top": top - box.top,
+        }
         edge = min(spare, key=spare.get)
         assert spare[edge] > 0, f"the {edge} edge cuts frame {frame} at {fps} fps, in {json.dumps(scene)}"
 

@@ -1,10 +1,8 @@
-"""Reads the saved SVG back, and checks what it shows on every frame. A point is x + height * 1j."""
-import cmath
+"""Checks what a saved SVG shows on every frame, against the model and the list."""
 import math
-import re
-from functools import lru_cache
 
-SVG = "{http://www.w3.org/2000/svg}"
+from helpers.svg import SVG, animations, by_id, clockwise, joints, numbers, points, segments
+
 SIDES = ("left", "right")
 BALL_SHARE = 0.66
 SHOE_ROUNDING = 0.0005
@@ -13,35 +11,12 @@ TIME_ROUNDING = 0.001  # a listed time's half millisecond, and as much again for
 MAX_LEAD = 0.005  # how long before its time a frame may appear
 
 
-def numbers(text):
-    return [float(number) for number in re.findall(r"-?[\d.]+(?:e-?\d+)?", text)]
-
-
-def points(values):
-    return [complex(x, -y) for x, y in zip(values[::2], values[1::2])]
-
-
-def by_id(svg, name):
-    return svg.find(f".//*[@id='{name}']")
-
-
-def animations(element):
-    """The values of each animation inside this element, frame by frame."""
-    for animation in element.iterfind(".//*[@values]"):
-        yield [list(map(float, frame.split())) for frame in animation.get("values").split(";")]
-
-
-@lru_cache(maxsize=5)
-def joints(svg, name):
-    return [points(frame) for frame in next(animations(by_id(svg, name)))]
-
-
 def soles(model, svg, side):
     """(heel, ball, toe) on each frame."""
     for at, [heel_pitch], [toe_pitch] in zip(*animations(by_id(svg, f"{side}-shoe"))):
         [ball] = points(at)
-        heel = ball - cmath.rect(model.foot * BALL_SHARE, math.radians(-heel_pitch))
-        yield heel, ball, ball + cmath.rect(model.foot * (1 - BALL_SHARE), math.radians(-toe_pitch))
+        heel = ball - model.foot * BALL_SHARE * clockwise(heel_pitch)
+        yield heel, ball, ball + model.foot * (1 - BALL_SHARE) * clockwise(toe_pitch)
 
 
 def foothold(model, sole):
@@ -105,18 +80,6 @@ def check_feet(model, svg, listed):
     assert landings == listed, "the picture and the list disagree"
 
 
-def corners(path):
-    """Where each line or curve of a shoe's outline ends."""
-    at = 0j
-    for command, text in re.findall(r"([A-Za-z])([^A-Za-z]+)", path.get("d")):
-        values = [float(number) for number in re.findall(r"-?(?:\d+\.?\d*|\.\d+)", text)]
-        assert command in "MHLlQ"
-        ends = [complex(values[0], at.imag)] if command == "H" else points(values)
-        for end in ends[1::2] if command == "Q" else ends:
-            at = at + end if command == "l" else end
-            yield at
-
-
 def is_solid(model, point):
     left, right = math.floor(point.real - SHOE_ROUNDING), math.floor(point.real + SHOE_ROUNDING)
     height = point.imag + SHOE_ROUNDING
@@ -130,9 +93,10 @@ def check_uppers(model, svg):
         balls, *pitches = animations(shoe)
         for half, half_pitches in zip(shoe.iterfind(f".//{SVG}path/.."), pitches, strict=True):
             across, up = numbers(half.get("transform"))
-            outline = [complex(at.real * across, at.imag * up) for at in corners(half.find(SVG + "path"))]
+            corners = [controls[-1] for _, controls in segments(half.find(SVG + "path").get("d"))]
+            outline = [complex(at.real * across, at.imag * up) for at in corners]
             for x, y, pitch in {(*ball, *pitch) for ball, pitch in zip(balls, half_pitches)}:
-                ball, turn = complex(x, -y), cmath.rect(1, math.radians(-pitch))
+                ball, turn = complex(x, -y), clockwise(pitch)
                 for corner in outline:
                     point = ball + corner * turn
                     assert not is_solid(model, point), f"a shoe is inside something at {point}"
@@ -164,18 +128,12 @@ def check_limbs(model, svg):
 
 
 def outline_heights(path):
-    """The height of each cell under a path of M, H and V commands."""
+    """The height of each cell under a path that follows the floor."""
     heights = {}
-    for command, text in re.findall(r"([A-Za-z])([^A-Za-z]*)", path.get("d")):
-        values = [int(value) for value in text.split()]
-        if command == "M":
-            x, y = values
-        elif command == "V":
-            [y] = values
-        else:
-            assert command == "H"
-            heights.update(dict.fromkeys(range(x, values[0]), -y))
-            [x] = values
+    for command, (begin, *_, end) in segments(path.get("d")):
+        assert command in "MHV" and end.real.is_integer() and end.imag.is_integer(), "an outline is off the grid"
+        if command == "H":
+            heights.update(dict.fromkeys(range(int(begin.real), int(end.real)), end.imag))
     return heights
 
 
@@ -206,7 +164,7 @@ def check_room(model, svg, listed):
         if not spot.get("height")
     ], "a board is misdrawn"
     footprints = svg.findall(".//*[@class='footprint']")
-    assert [(numbers(mark.get("transform"))[:2], mark.findtext(SVG + "text")) for mark in footprints] == [
+    assert [(numbers(each.get("transform"))[:2], each.findtext(SVG + "text")) for each in footprints] == [
         ([heel + model.foot / 2, -model.heights[heel]], f"{side[0].upper()} {frame}")
         for frame, side, heel in listed
     ], "the footprints and the list disagree"
@@ -224,22 +182,22 @@ def check_names(model, svg):
 
 
 def check_gap(model, svg, gap):
-    mark = by_id(svg, "gap")
-    assert (mark is None) == (gap is None), "a gap is marked exactly when there is one"
+    sign = by_id(svg, "gap")
+    assert (sign is None) == (gap is None), "a gap is drawn exactly when there is one"
     if not gap:
         return
-    x, y, scale = numbers(mark.get("transform"))
-    assert (x, -y) == (gap[0], model.heights[gap[0] - 1]), "the mark doesn't begin at the toes"
+    x, y, scale = numbers(sign.get("transform"))
+    assert (x, -y) == (gap[0], model.heights[gap[0] - 1]), "the band doesn't begin at the toes"
 
     # It's never under 6 units wide, so that it shows at a wall.
-    marked = float(mark.find(SVG + "rect").get("width")) * scale
-    assert math.isclose(marked, max(gap[1] - gap[0], 6 * scale), rel_tol=0.002), "the mark's width is wrong"
+    band_width = float(sign.find(SVG + "rect").get("width")) * scale
+    assert math.isclose(band_width, max(gap[1] - gap[0], 6 * scale), rel_tol=0.002), "the band's width is wrong"
     _, _, width, height = numbers(svg.get("viewBox"))
     [shift] = joints(svg, "camera")[-1]
-    assert 0 < x + shift.real < width and 0 < y - shift.imag < height, "the mark is out of view"
+    assert 0 < x + shift.real < width and 0 < y - shift.imag < height, "the band is out of view"
 
-    heading, reason, *lines = mark.iter(SVG + "text")
-    assert [line.text for line in lines] == model.in_the_way(gap[0])[:3], "the mark lists the wrong things"
+    heading, reason, *lines = sign.iter(SVG + "text")
+    assert [line.text for line in lines] == model.in_the_way(gap[0])[:3], "the caption lists the wrong things"
     limbs = [joints(svg, f"{side}-{limb}") for side in SIDES for limb in ("leg", "arm")]
     for above, line in zip([reason] + lines, lines):
         assert float(line.get("y")) - float(line.get("font-size")) > float(above.get("y")), "lines overlap"
