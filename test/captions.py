@@ -8,6 +8,7 @@ from pathlib import Path
 from helpers.chromium import evaluate
 from helpers.model import DEFAULT_BODY
 from helpers.program import footfalls, run_program
+from helpers.scenes import STYLES, extreme_bodies
 
 MEASURE = """
 function run() {
@@ -70,8 +71,8 @@ def after_a_long_step(body, name):
     return scene | {"start": start, "forbidden": scene["forbidden"] + [{"from": start + body["foot"], "to": heel}]}
 
 
-bodies = [DEFAULT_BODY] + [dict(zip(DEFAULT_BODY, parts)) for parts in itertools.product((10, 500), repeat=5)]
-cases = list(itertools.product(bodies, ("stride", "trudge", "tiptoe"), (520, 9000)))
+bodies = [DEFAULT_BODY] + extreme_bodies(10)
+cases = list(itertools.product(bodies, STYLES, (520, 9000)))
 scenes = [blocked_at_the_end(body, style, NAMES[i // 6 % 3], length) for i, (body, style, length) in enumerate(cases)]
 scenes += [at_a_bare_wall(scene) for scene in scenes]
 scenes += [blocked_at_the_end(DEFAULT_BODY, "stride", name, length) for name in NAMES for length in (100, 400, 2000)]
@@ -79,7 +80,7 @@ LEGGY = dict.fromkeys(DEFAULT_BODY, 5) | {"leg": 500}
 scenes += [after_a_long_step(body, name) for body in (DEFAULT_BODY, LEGGY) for name in NAMES + WIDE_NAMES]
 
 
-# At a bare wall, this hat once covered the reason.
+# At a bare wall, this hat would cover the reason at the usual indent.
 BIG_HAT = {
     "floor": [{"to": 200}, {"to": 400, "height": 60}],
     "body": {"head": 60},

@@ -12,9 +12,8 @@ from xml.etree import ElementTree
 from helpers.figure import figure_boxes
 from helpers.model import DEFAULT_BODY
 from helpers.program import example, run_program
+from helpers.scenes import STYLES, extreme_bodies
 from helpers.svg import joints, numbers
-
-STYLES = ("stride", "trudge", "tiptoe")
 
 
 def check(scene, fps):
@@ -58,8 +57,7 @@ for name in ("nursery", "blocked", "cradle"):
     check(example(name), 24)
 
 # The steepest and shortest stairs, at the far wall of a room that's too long to show whole.
-for parts, style, way in itertools.product(itertools.product((5, 500), repeat=5), STYLES, (-1, 1)):
-    body = dict(zip(DEFAULT_BODY, parts))
+for body, style, way in itertools.product(extreme_bodies(5), STYLES, (-1, 1)):
     scene = stairs(body, style, 9000, [(body["foot"], way * (body["leg"] // 2))] * 3)
     check(scene | {"start": 9000 - 2 * body["leg"]}, 12)
 

@@ -1,13 +1,9 @@
 """Runs the built program on one scene, and checks the rules against the files that it writes."""
-import json
-import sys
-from pathlib import Path
 from xml.etree import ElementTree
 
 from helpers.drawing import SIDES, check_drawing
 from helpers.model import Model
-from helpers.program import footfalls, run_program
-from helpers.twos import check_twos
+from helpers.program import footfalls, landings, run_program, shown_on_failure
 
 
 def check_list(model, fps, rows):
@@ -33,14 +29,14 @@ def check_list(model, fps, rows):
     return front
 
 
-def check(scene, fps, also_on_twos=False):
+def check(scene, fps):
     """Returns 1 for each notable case that this walk met, and 0 for the others."""
     run = run_program(scene, fps)
     model = Model(scene)
     end = model.furthest()
     gap = model.gap_after(end)
     in_the_way = model.in_the_way(gap[0]) if gap else []
-    try:
+    with shown_on_failure(scene, fps):
         assert run.returncode == (1 if gap else 0), run.stderr
         rows = footfalls(run)
         skipped = model.skipped_styles([int(row["x"]) for row in rows])
@@ -49,16 +45,7 @@ def check(scene, fps, also_on_twos=False):
             assert f"gap from {gap[0]} to {gap[1]}:" in messages.pop(0), run.stderr
         assert messages == [f"footsteps: {line}" for line in in_the_way + skipped], run.stderr
         assert check_list(model, fps, rows) == end, "the figure stops short"
-        listed = [(int(row["frame"]), row["foot"], int(row["x"])) for row in rows]
-        check_drawing(model, ElementTree.parse("walk.svg").getroot(), fps, listed, gap)
-        if also_on_twos:
-            ones = Path("walk.svg").read_text()
-            again = run_program(scene, fps, "--twos")
-            assert (again.returncode, again.stdout, again.stderr) == (run.returncode, run.stdout, run.stderr), again
-            check_twos(model, ones, Path("walk.svg").read_text(), fps, listed, gap)
-    except Exception:
-        print(f"At {fps} fps, in {json.dumps(scene):.2000}", file=sys.stderr)
-        raise
+        check_drawing(model, ElementTree.parse("walk.svg").getroot(), fps, landings(rows), gap)
 
     crossed = [range(s["from"], s["to"]) for s in model.spots if model.start < s["from"] < end]
     cases = {

@@ -3,6 +3,8 @@ import csv
 import json
 import os
 import subprocess
+import sys
+from contextlib import contextmanager
 from pathlib import Path
 
 EXAMPLES = Path(__file__).resolve().parents[2] / "examples"
@@ -22,3 +24,17 @@ def run_program(scene, fps, *options):
 def footfalls(run):
     """The rows of the list that a run printed."""
     return list(csv.DictReader(run.stdout.splitlines()))
+
+
+def landings(rows):
+    """(frame, foot, heel) for each row."""
+    return [(int(row["frame"]), row["foot"], int(row["x"])) for row in rows]
+
+
+@contextmanager
+def shown_on_failure(scene, fps):
+    try:
+        yield
+    except Exception:
+        print(f"At {fps} fps, in {json.dumps(scene):.2000}", file=sys.stderr)
+        raise

@@ -1,7 +1,10 @@
-"""Scene files for walks.py."""
+"""The scenes, styles and bodies that the scripts share."""
+import itertools
+
 from helpers.model import DEFAULT_BODY, Model
 
-STYLES = ("stride", "trudge", "tiptoe", "walk", "sneak")
+STYLES = ("stride", "trudge", "tiptoe")
+STYLE_NAMES = STYLES + ("walk", "sneak")
 NAMES = (None, "", "ball", "creaky board", 'Zoë\'s "<b>"', "a\r\nb\x85c\u2028\x1b[31m", "very " * 300 + "long")
 
 # The longest room there can be, with clutter and changes of style all along it.
@@ -12,6 +15,20 @@ LONGEST = {
     "forbidden": [{"from": x, "to": x + 20, "height": x % 23} for x in range(100, 99900, 110)],
     "styles": [{"from": x, "style": STYLES[x % 3]} for x in range(0, 100000, 700)],
 }
+
+
+def extreme_bodies(smallest):
+    """Every body whose parts are each this small, or as large as can be."""
+    return [dict(zip(DEFAULT_BODY, parts)) for parts in itertools.product((smallest, 500), repeat=5)]
+
+
+def tiny_trudge(foot):
+    """The shortest legs, in the style that lifts them least."""
+    return {"floor": [{"to": foot + 9}], "body": {"leg": 5, "foot": foot}, "styles": [{"from": 0, "style": "trudge"}]}
+
+
+def random_fps(rng):
+    return rng.choice((1, 24, 120, rng.randint(1, 120)))
 
 
 def random_scene(rng):
@@ -45,7 +62,7 @@ def random_scene(rng):
             scene["forbidden"].append({"from": left, "to": right, "height": tall})
 
     scene["styles"] = [
-        {"from": x, "style": rng.choice(STYLES)} for x in rng.sample(range(end), rng.randint(0, 4))
+        {"from": x, "style": rng.choice(STYLE_NAMES)} for x in rng.sample(range(end), rng.randint(0, 4))
     ]
     for spot in scene["forbidden"]:
         if (name := rng.choice(NAMES)) is not None:
