@@ -10,8 +10,8 @@ pub type Scene {
   pub readonly body: Body,
   pub readonly start: Position,  // where both heels stand on the first frame
   pub readonly styles: List<StyleChange>,
-  pub readonly end: Position? = none,  // where both heels finish, if the animator chose
-  pub readonly marks: List<Mark> = [],
+  pub readonly end: Position?,  // where both heels finish, if the animator chose
+  pub readonly marks: List<Mark>,
 }
   claim @room.is_safe(@start, @start + @body.foot)
   claim is_in_order(@styles)
@@ -25,19 +25,47 @@ spec fn can_mark(room: Room, body: Body, start: Int, end: Position?, at: Int) ->
 
 pub data InvalidScene { message: Text }
 
-pub fn Scene.new(take room: Room, body: Body, start: Position, styles: [StyleChange]) -> Scene {
-  claim fails == not (old room).is_safe(start, start + body.foot)
+// The styles and the marks may be in any order. The start is checked first, then the end, and then
+// each mark as it's listed.
+pub fn Scene.new(
+  take room: Room,
+  body: Body,
+  start: Position,
+  styles: [StyleChange],
+  end: Position?,
+  marks: [Mark],
+) -> Scene {
+  claim if end is none and marks.is_empty() {
+    fails == not (old room).is_safe(start, start + body.foot)
+  }
+
   claim if succeeds {
     identical(result.room, old room)
       and result.body == body
       and result.start == start
       and is_permutation(result.styles, styles)
-      and result.end is none
-      and result.marks.is_empty()
+      and result.end == end
+      and is_permutation(result.marks, marks)
   }
 
   check_footing(room, body, start, "start")
-  Scene { room, body, start, styles: styles.sorted_by(change => change.from) }
+  if end is some(heel) {
+    if heel < start {
+      fail InvalidScene { message: "end: is before the start at {start}" }
+    }
+
+    check_footing(room, body, heel, "end")
+  }
+
+  check_marks(room, body, start, end, marks)
+  Scene {
+    room,
+    body,
+    start,
+    styles: styles.sorted_by(change => change.from),
+    end,
+    marks: marks.sorted_by(mark => mark.at),
+  }
 }
 
 fn check_footing(room: Room, body: Body, heel: Position, member: Str) {
@@ -48,67 +76,44 @@ fn check_footing(room: Room, body: Body, heel: Position, member: Str) {
   }
 }
 
-fn Scene.directed(take self, end: Position?, entries: [MarkEntry]) -> Scene {
-  if end is some(heel) {
-    if heel < @start {
-      fail InvalidScene { message: "end: is before the start at {@start}" }
-    }
-
-    check_footing(@room, @body, heel, "end")
+spec fn are_apart(marks: [Mark]) -> Bool {
+  every later in 0..marks.size {
+    every earlier in 0..later { marks[earlier].at != marks[later].at }
   }
-
-  marks = read_marks(self, end, entries)
-  Scene { ..self, end, marks }
 }
 
-spec fn MarkEntry.to_mark(self, index: Int) -> Mark {
-  Mark { index, at: @at, frame: @frame, hold: @hold }
-}
-
-spec fn are_marks_of(entries: [MarkEntry], marks: [Mark]) -> Bool {
-  marks.size == entries.size and every index, entry in entries { marks.has(entry.to_mark(index)) }
-}
-
-// Returns the marks in order along the floor.
-fn read_marks(scene: Scene, end: Position?, entries: [MarkEntry]) -> List<Mark> {
-  claim if succeeds { is_along_the_floor(result) and are_marks_of(entries, result) }
+fn check_marks(room: Room, body: Body, start: Position, end: Position?, marks: [Mark]) {
+  claim if marks.is_empty() { succeeds }
   claim if succeeds {
-    every mark in result { can_mark(scene.room, scene.body, scene.start, end, mark.at) }
+    are_apart(marks) and every mark in marks { can_mark(room, body, start, end, mark.at) }
   }
 
-  var marks = List<Mark>(), places = Set<Int>(), held = 0
-  for index, entry in entries {
-    invariant marks.size == index
-    invariant every i, mark in marks {
-      mark == entries[i].to_mark(i)
-        and places.has(mark.at)
-        and can_mark(scene.room, scene.body, scene.start, end, mark.at)
+  var places = Set<Int>(), total_hold = 0
+  for done, mark in marks {
+    invariant are_apart(marks[..done])
+    invariant every earlier in marks[..done] {
+      places.has(earlier.at) and can_mark(room, body, start, end, earlier.at)
     }
 
-    invariant every later in 0..index {
-      every earlier in 0..later { marks[earlier].at != marks[later].at }
+    if mark.at <= start {
+      fail invalid("marks", mark.index, "must be after the start at {start}")
     }
 
-    if entry.at <= scene.start {
-      fail invalid("marks", index, "must be after the start at {scene.start}")
+    if end is some(heel) and mark.at > heel {
+      fail invalid("marks", mark.index, "is beyond the end at {heel}")
     }
 
-    if end is some(heel) and entry.at > heel {
-      fail invalid("marks", index, "is beyond the end at {heel}")
+    check_footing(room, body, mark.at, "marks[{mark.index}]")
+    if places.has(mark.at) {
+      fail invalid("marks", mark.index, "is where another mark is")
     }
 
-    check_footing(scene.room, scene.body, entry.at, "marks[{index}]")
-    if places.has(entry.at) { fail invalid("marks", index, "is where another mark is") }
-    places.add(entry.at)
-    held += entry.hold
-    if held > max_frames {
-      fail invalid("marks", index, "makes the holds add up to more than {max_frames}")
+    places.add(mark.at)
+    total_hold += mark.hold
+    if total_hold > max_frames {
+      fail invalid("marks", mark.index, "makes the holds add up to more than {max_frames}")
     }
-
-    marks.push(Mark { index, at: entry.at, frame: entry.frame, hold: entry.hold })
   }
-
-  marks.sorted_by(mark => mark.at)
 }
 
 // Where the heels are once the figure has got across. With no end, the toes go to the floor's end.
@@ -166,7 +171,7 @@ fn SceneFile.to_scene(self) -> Scene {
   }
 
   styles = read_styles(@styles, ground.size)
-  Scene(Room(ground, @forbidden), @body, @start, styles).directed(@end, @marks)
+  Scene(Room(ground, @forbidden), @body, @start, styles, @end, read_marks(@marks))
 }
 
 // The floor ends with its last section. Each section ends at its height, and one with no stairs is
@@ -223,6 +228,23 @@ fn read_styles(entries: [NamedStyle], floor_length: Int) -> List<StyleChange> {
   }
 
   changes
+}
+
+spec fn MarkEntry.to_mark(self, index: Int) -> Mark {
+  Mark { index, at: @at, frame: @frame, hold: @hold }
+}
+
+spec fn are_marks_of(entries: [MarkEntry], marks: [Mark]) -> Bool {
+  marks.size == entries.size and every index, entry in entries { marks.has(entry.to_mark(index)) }
+}
+
+fn read_marks(entries: [MarkEntry]) -> List<Mark> {
+  claim are_marks_of(entries, result)
+
+  List.filled_by(entries.size, index => {
+    entry = entries[index]
+    Mark { index, at: entry.at, frame: entry.frame, hold: entry.hold }
+  })
 }
 
 pub fn invalid(list: Str, index: Int, problem: Str) -> InvalidScene {
