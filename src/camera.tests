@@ -1,7 +1,7 @@
 import ./named_scenes { long_legs_at_the_far_wall }
 import ./plan { FrameRate }
 import ./samples { Build, Cues, Pieces, dash, level, planned }
-import ./scene { parse }
+import ./scene_file { parse }
 import ./style { Style }
 
 fn Camera.shows(self, tick: Int, point: Point) -> Bool {

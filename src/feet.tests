@@ -1,6 +1,6 @@
 import ./plan { FrameRate }
 import ./samples { Build, Cues, Pieces, all_in, is_solid, level, planned }
-import ./scene { parse }
+import ./scene_file { parse }
 
 fn Shoe.heel(self, body: Body) -> Point {
   @ball.moved_turned(-F64(body.foot) * ball_share, 0.0, @pitch)

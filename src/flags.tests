@@ -1,7 +1,7 @@
 import ./body { Part }
 import ./named_scenes { hold_going_downstairs, holds_going_upstairs }
 import ./samples { drawn_scenery, level }
-import ./scene { parse }
+import ./scene_file { parse }
 
 test "each mark and the end are flagged on the floor, with each hold's length" {
   svg = drawn_scenery(

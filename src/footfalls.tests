@@ -1,7 +1,7 @@
 import ./named_scenes { sneak_due_on }
 import ./plan { FrameRate }
 import ./samples { footfall_list }
-import ./scene { parse }
+import ./scene_file { parse }
 
 fn listed(source: Str, fps: FrameRate = 24) -> Text { footfalls_csv(Plan(parse(source), fps)) }
 

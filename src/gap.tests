@@ -1,6 +1,6 @@
 import ./route { find_route }
 import ./samples { level }
-import ./scene { parse }
+import ./scene_file { parse }
 
 fn gap_in(scene: Scene) -> Gap? {
   find_gap(scene, find_route(scene).last() else panic("a route has its start"))

@@ -1,7 +1,7 @@
 import ./feet { animate_shoe }
 import ./plan { FrameRate }
 import ./samples { Build, Cues, Pieces, all_in, dash, level, planned }
-import ./scene { parse }
+import ./scene_file { parse }
 
 fn hips_of(plan: Plan) -> List<Point> {
   animate_hips(plan, animate_shoe(plan, :left), animate_shoe(plan, :right))

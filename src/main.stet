@@ -7,7 +7,8 @@ import ./footfalls { footfalls_csv }
 import ./obstacles { obstacle_lines }
 import ./picture { draw }
 import ./plan { FrameRate, Plan }
-import ./scene { InvalidScene, parse }
+import ./scene { InvalidScene }
+import ./scene_file { parse }
 import ./skipped { skipped_style_lines }
 
 // Plans a jester's footsteps across the room that SCENE describes in JSON.

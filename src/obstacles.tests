@@ -1,6 +1,6 @@
 import ./plan { Plan }
 import ./samples { level }
-import ./scene { parse }
+import ./scene_file { parse }
 
 fn lines_in(scene: Scene) -> List<Text> {
   lines = obstacle_lines(scene, Plan(scene, 24).gap else panic("the scene has a gap"))

@@ -1,6 +1,6 @@
 import ./plan { FrameRate }
 import ./samples { Build, Cues, Pieces, all_in, is_solid, level, planned }
-import ./scene { parse }
+import ./scene_file { parse }
 
 fn spans(from: Point, to: Point, limb: Int) -> Bool {
   (from.distance(to) - F64(limb) / 2.0).abs() < 0.001

@@ -1,5 +1,5 @@
 import ./samples { Build, Pieces, generated, level }
-import ./scene { parse }
+import ./scene_file { parse }
 
 fn strides(heels: [Int]) -> List<Int> {
   List.filled_by(heels.size - 1, i => heels[i + 1] - heels[i])

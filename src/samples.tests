@@ -1,10 +1,11 @@
-// Scenes for the tests of several modules.
+// Makes and generates scenes for the tests of several modules, and has their common helpers.
 import json { Json }
 import ./body { Body }
 import ./plan { FrameRate, Plan }
 import ./room { Room, Spot }
 import ./route { find_route }
-import ./scene { Scene, parse }
+import ./scene { Scene }
+import ./scene_file { parse }
 import ./scenery { draw_scenery }
 import ./style { Style }
 
@@ -17,6 +18,15 @@ pub fn level(length: Int, members: Str = `"start": 0`) -> Scene {
 pub fn all_in(style: Style) -> Scene {
   level(500, "\"styles\": [\{\"from\": 0, \"style\": \"{style.name}\"}]")
 }
+
+// Why this scene file is refused.
+pub fn refusal(source: Str) -> Text {
+  _ = parse(source) catch e { return e.message }
+  "accepted"
+}
+
+// The refusal of a level floor of 100 cm, with these other members.
+pub fn refusal_with(members: Str) -> Text { refusal(`{"floor": [{"to": 100}], ` + members + "}") }
 
 // All that stands still in a scene's picture, as SVG.
 pub fn drawn_scenery(scene: Scene) -> Text { draw_scenery(Plan(scene, 24), 50).xml() }

@@ -1,5 +1,5 @@
 import ./samples { drawn_scenery, level }
-import ./scene { parse }
+import ./scene_file { parse }
 
 test "the floor is drawn with its stairs" {
   expect drawn_scenery(parse(`{"floor": [{"to": 100}, {"to": 160, "height": 30, "steps": 2}]}`))
