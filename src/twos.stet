@@ -57,6 +57,7 @@ pub proof fn a_foot_lands_on_its_listed_frame_on_twos(plan: Plan, index: Int) {
   claim plan.placement(step.foot, plan.tick_shown(plan.on_twos(step.listed_frame())))
     == :planted(step.to)
 
+  // Neither a hold nor another step comes between a foot's last tick in the air and its landing.
   holds_never_overlap(plan, plan.steps.size)
   steps_never_overlap(plan.scene, plan.steps, plan.steps.size)
 }
@@ -69,5 +70,6 @@ pub proof fn no_hold_is_cut_short_on_twos(plan: Plan, index: Int, frame: Size) {
     plan.tick_shown(plan.on_twos(frame)) == step.land_tick
   }
 
+  // The next footfall comes after the hold, so it can't end the hold early.
   holds_never_overlap(plan, plan.steps.size)
 }
