@@ -1,26 +1,47 @@
 # Footsteps With Character
 
-Plans a jester's footsteps over stairs and clutter, and animates it striding, trudging or tiptoeing.
-It writes a looping SVG, which plays in a browser, and a list of footfall frames for adding sound.
+This command is for an animator who needs a jester to cross a room without treading on the toys or the
+creaky boards. She describes the room in a small JSON file. The command plans the footsteps, and
+animates the jester striding, trudging or tiptoeing. It writes a looping SVG, which plays in a browser,
+and a list of the frames on which the feet land, for adding sound.
+
+## A first walk
+Build the command from the top of this folder, and run it on examples/cradle.json:
 
     stet build -o tmp/footsteps
-    tmp/footsteps examples/nursery.json -o tmp/nursery.svg
-    tmp/footsteps examples/blocked.json -o tmp/blocked.svg --footfalls tmp/blocked.csv --fps 30
-    tmp/footsteps examples/cradle.json -o tmp/cradle.svg --twos
+    tmp/footsteps examples/cradle.json -o tmp/cradle.svg
 
-The list is printed, unless `--footfalls` names a file. Frames count from 0, at 24 a second unless
-`--fps` gives another rate from 1 to 120. `x` is where the heel lands.
+The second line prints this list:
 
     frame,seconds,foot,style,x,height
-    24,1.000,left,stride,75,0
-    36,1.500,right,stride,149,0
+    22,0.917,left,stride,68,0
+    48,2.000,right,stride,146,0
+    96,4.000,left,tiptoe,204,0
+    148,6.167,right,tiptoe,250,0
+    170,7.083,left,tiptoe,295,0
+    192,8.000,right,tiptoe,340,0
+    214,8.917,left,tiptoe,340,0
 
-The exit code is 0 if the figure got across, and 1 if it stopped at a gap, which is marked in red.
-Both outputs are written either way. It's 2 for bad input, when nothing is written, and 3 if an output
+Each row is a footfall. Frames count from 0, `x` is where the heel lands, and `height` is the floor's
+height there. Open tmp/cradle.svg in a browser to see the jester step over a rattle, pause, and tiptoe
+up to a toy box. examples/nursery.json is a longer walk with stairs, and examples/blocked.json is a
+room that can't be crossed.
+
+## Running it
+    footsteps SCENE -o PICTURE [--footfalls LIST] [--fps N] [--twos]
+
+- `-o` or `--out` names the file for the picture.
+- `--footfalls` names a file for the list, which is then saved and not printed.
+- `--fps` sets the frame rate, from 1 to 120. Without it, there are 24 frames a second.
+- `--twos` shows each drawing for two frames, as "Shooting on twos" explains.
+
+The exit code is 0 if the figure got across, and 1 if it stopped at a gap that it couldn't cross. Both
+outputs are written either way. The code is 2 for bad input, when nothing is written, and 3 if an output
 couldn't be saved.
 
 ## The scene
-A scene is JSON, in whole centimeters. The figure goes from left to right. Only `floor` is required.
+A scene is a JSON file, whose lengths are whole centimeters. The figure goes from left to right. Only
+`floor` is required.
 
 ```json
 {
@@ -35,23 +56,39 @@ A scene is JSON, in whole centimeters. The figure goes from left to right. Only 
 }
 ```
 
-- `floor`: each section runs on from the one before, at its `height` (0 if left out). With `steps`,
-  it's a flight of equal stairs up or down to that height, from 0 if it's the first section. Each
-  tread has to hold the whole foot, or it's no foothold. The room can be a kilometer long.
-- `forbidden`: where no foot may land. One with a `height` is a toy, and the feet are lifted over it.
-  Where toys overlap, the one with the smaller area is in front, and at a tie the later one is.
-  Names are written beneath the floor, and take turns on two lines in order of their spots' middles.
-  Three long names close together may still touch, and so may two on stairs of different heights.
-- `body`: each part is from 5 to 500, and the defaults are above. From heel to heel, a step can span
-  1.2 legs, less its rise or drop. It can climb, descend or pass over half a leg, measured from the
-  lower foot.
-- `styles`: `stride` (or `walk`), `trudge` or `tiptoe` (or `sneak`). The figure strides until the first.
-- `start`: where the heels begin.
-- `end`: where both heels finish, which counts as getting across, whatever lies beyond. It needs clear,
-  level floor, and can't be before the start. Without it, the toes go to the floor's end.
-- `marks`: see below.
+- `floor` lists the floor's sections. Each runs on from the one before, at its `height`, which is 0 if
+  it's left out. With `steps`, it's a flight of equal stairs up or down to that height, from 0 if it's
+  the first section. The room can be a kilometer long.
+- `forbidden` lists the spots where no foot may land. One with a `height` is a toy, and the feet are
+  lifted over it.
+- `body` gives the figure's proportions. Each part is from 5 to 500, and the defaults are those above.
+- `styles` says where the figure changes to `stride` (or `walk`), `trudge` or `tiptoe` (or `sneak`).
+  It strides until the first change.
+- `start` is where the heels begin, and is 0 if it's left out.
+- `end` is where both heels finish, which counts as getting across, whatever lies beyond. It needs
+  clear, level floor, and can't be before the start. Without it, the toes go to the floor's end.
+- `marks` lists places where a heel has to land, as "Directing the walk" explains.
+
+In the picture, where toys overlap, the one with the smaller area is in front, and at a tie the later
+one is. The spots' names are written beneath the floor, and take turns on two lines in order of their
+spots' middles. Three long names close together may still touch, and so may two on stairs of different
+heights.
+
+## How the figure steps
+The figure starts and ends with its feet together. The feet take turns, and the left goes first.
+
+- A foothold is clear, level floor for the whole foot, so a tread that's shorter than the foot has none.
+- From heel to heel, a step can span 1.2 legs, less its rise or drop.
+- A step can climb, descend or pass over half a leg, measured from the lower foot.
+- A step has the style of the place where its heel lands, and the figure prefers steps that are near
+  that style's natural stride.
+
+Only the feet are steered around things. In a tight spot, a leg, an arm or the head is drawn in front
+of a toy, a stair or a wall that it overlaps.
 
 ## Directing the walk
+A mark is a place where the animator wants a heel to land. These two members direct a scene:
+
     "marks": [{"at": 204, "frame": 96, "hold": 30}],
     "end": 340
 
@@ -59,9 +96,10 @@ A heel lands exactly `at` each mark, with whichever foot's turn it is. Marks may
 Each needs clear, level floor of its own, after the start and no further than the end. If no way leads
 through them, the figure goes as far as it can without passing one, and stops at a gap.
 
-- `hold`: after the mark's footfall, the figure freezes in that frame's pose for this many more frames.
-  A mark at the last foothold belongs to the first foot to land there. Holds can add up to 100,000.
-- `frame`: the mark's footfall is on exactly this frame, up to 100,000. The steps since the last mark
+- `hold` freezes the figure in the pose of the mark's footfall for this many more frames, along with its
+  hat and the camera. A mark at the last foothold belongs to the first foot to land there. Holds can
+  add up to 100,000.
+- `frame` puts the mark's footfall on exactly this frame, up to 100,000. The steps since the last mark
   with a `frame`, or since the opening half second, share the time that the holds leave, in proportion
   to their usual lengths. Each footfall's exact time is rounded down. Later steps are as usual.
 
@@ -73,7 +111,7 @@ frames, so the first mark along the floor that's too early is refused, unless it
 The picture has a purple pennant at each mark, with its hold's length, and a checkered flag at the end.
 However close two marks are, and at whatever heights, each hold's words are clear of the other's
 pennant and words. Where three or more are close together, words may still touch a pole, or the flag
-of a mark that isn't their neighbor. examples/cradle.json is a directed scene.
+of a mark that isn't their neighbor.
 
 ## Shooting on twos
 With `--twos`, at any frame rate, each drawing stays for two frames: frames 0 and 1 show what frame 0
@@ -91,7 +129,8 @@ So the jester changes on odd frames for part of some walks. If every footfall in
 frame, which marks with a `frame` can arrange, it changes only on even ones.
 
 ## At a gap
-Standard error says where the figure stopped, and then has a line for each thing in the way.
+If no foothold within reach leads onward, the figure stops. Standard error says where, and then has a
+line for each thing in the way:
 
     footsteps: stopped at a gap from 200 to 464: too high to step
     footsteps: in the way: tread from 200 to 222, shorter than the foot of 24
@@ -107,12 +146,14 @@ This lists what's near, and no more: it doesn't say which thing, if any, is the 
   to the next edge, or to the floor's end.
 - The lines are in order of where things begin. At a tie, spots come first, in the scene's order.
 
-In the picture, the gap's mark shows the first three of these lines beneath its reason. All of its
-words are clear of the figure, and in view once it has stopped.
+In the picture, a gap is a red band with a caption, which shows the first three of these lines beneath
+the gap's reason. All of its words are clear of the figure, and in view once it has stopped. The viewer
+chooses the font, so the room for words is a generous guess, which a long name in unusually wide
+letters could still overrun.
 
 ## A skipped style
 A step has the style of the place where its heel lands, so a short stretch can be stepped over whole.
-The walk and the exit code stay as they are, and standard error says so:
+Standard error then has a line for it, which doesn't affect the exit code:
 
     footsteps: no heel lands in the tiptoe from 275 to 345
 
@@ -128,7 +169,7 @@ A mark in the stretch cures it, since a heel has to land there.
 Most proofs are about the plan, which says where each foot is on each frame. Turning the plan into the
 list, the picture, the messages and the exit code is only tested.
 
-Proved of the plan, for every room, body and frame rate:
+These things are proved of the plan, for every room, body and frame rate:
 - Planning never panics, and always ends. Once a scene has been read, it can only be refused if some
   mark has a `frame`.
 - No foot lands on a forbidden spot or straddles a stair edge.
@@ -136,7 +177,8 @@ Proved of the plan, for every room, body and frame rate:
 - The feet are together on the first frame and on the last.
 - A foot is in the air only during its own step, and lands at least four frames after it lifts.
   Otherwise it's where it last landed, or at the start.
-- Every step keeps to the limits under `body`, and has the style of the place where its heel lands.
+- Every step keeps to the limits of span and height under "How the figure steps", and has the style of
+  the place where its heel lands.
 - No heel passes the end. Unless the figure stops short of a mark, a heel lands exactly on it, and on
   its frame if it has one.
 - No other walk that only steps forward, and keeps to these rules, gets further.
@@ -150,7 +192,7 @@ Proved of the plan, for every room, body and frame rate:
   the gap's start, and nothing else. Each is found once, in the order given under "At a gap".
 - The stretches found to be skipped are just those that "A skipped style" describes, in floor order.
 
-Proved of the frames that `--twos` chooses, for every plan:
+These are proved of the frames that `--twos` chooses, for every plan:
 - The film keeps its rate and length. Each frame shows the pose that it, or the frame before, has
   without the option.
 - A foot is in the air on the frame before its footfall, and down on the listed one.
@@ -158,16 +200,18 @@ Proved of the frames that `--twos` chooses, for every plan:
 - Each drawing stays for two frames, except where "Shooting on twos" says that it's single.
 - If every footfall is on an even frame, only the even frames' drawings are shown.
 
-Proved of the scene, once its JSON is decoded: the spots, the body, the start, the marks and the end
-are the file's. The floor ends with its last section, each section ends at its height, and one without
-`steps` is level.
+Once a scene's JSON is decoded, it's proved that the spots, the body, the start, the marks and the end
+are the file's. It's also proved that the floor ends with its last section, that each section ends at
+its height, and that one without `steps` is level.
 
-Only tested, in reading and planning:
-- Decoding the JSON, spacing a flight's stairs, reading the styles, and which scenes are refused.
-- How long a step takes, how steps share the time before a mark, and the earliest frame in a refusal.
-- That a step is near its style's natural stride, and that a `frame` or a `hold` moves no foothold.
+In reading and planning, these things are only tested:
+- The JSON is decoded, a flight's stairs are evenly spaced, the styles are read, and the right scenes
+  are refused.
+- Each step takes the right time, steps share the time before a mark, and a refusal gives the earliest
+  frame.
+- A step is near its style's natural stride, and a `frame` or a `hold` moves no foothold.
 
-Only tested, in what's written:
+In what's written, these things are only tested:
 - The shoes are drawn on the listed footholds, land on the listed frames, and don't slide.
 - A shoe never passes through a toy or a stair.
 - The floor, the spots, the footprints, the flags and the gap are drawn where they are.
@@ -175,28 +219,49 @@ Only tested, in what's written:
 - Nothing moves during a hold.
 - With `--twos`, everything that moves changes together, and the list, the messages and the exit code
   are the same.
-- The nursery and blocked examples give what they did before marks and `end` were added, and the
-  cradle gives what it did before `--twos` was.
+- Each of the three examples gives its recorded list and picture, byte for byte.
 - Names take turns on their two lines, however the spots are listed, and smaller toys are in front.
-- The lines at a gap are printed, and the first three are drawn. Every word at the gap's mark is clear
+- The lines at a gap are printed, and the first three are drawn. Every word of a gap's caption is clear
   of the figure on every frame, and in view from the last footfall on.
 - A line is printed for each skipped stretch.
 - The limbs never stretch, the arms oppose the legs, and the whole figure is in view on every frame.
 - No output overwrites the scene or the other output, even through a link or a redirection.
 
-The tests generate scene files with any body, start and frame rate, and with spots that overlap or
-cross a stair edge. test/walks.py runs the built command on the examples, the longest room and 300
-random scenes. It reads each saved SVG back frame by frame, and compares it with the list and with a
-plain model of the rules. test/directed.py does the same for 150 scenes with marks, whose figures are
-hurried, slowed and held. It runs each again with `--twos`, and compares the two pictures on every
-frame. test/in_view.py traces every shape of the jester, for odd bodies on steep stairs, and checks
-that it's in view. test/browser.py goes to each footfall of the nursery and the cradle in Chromium,
-and checks that the listed frame is showing. test/captions.py has it measure the words at a gap, for
-figures of every extreme shape. No other browser has been tried. The viewer chooses the font, so the
-room for words is a generous guess, which a long name in unusually wide letters could still overrun.
-
 The drawing isn't proved free of panics. It checks at run time that the animation's numbers are
 finite and its keyframes are in order, and panics if they aren't.
 
-Only the feet are steered around things. In a tight spot, a leg, an arm or the head is drawn in front
-of a toy, a stair or a wall that it overlaps.
+## Running the checks
+`stet prove --thorough` proves the claims, and `stet test --thorough --scripts` runs all the tests.
+
+The tests in src/ sit beside the modules that they check. Some generate scene files with any body,
+start and frame rate, and with spots that overlap or cross a stair edge.
+
+Each file that's directly in test/ is a script that runs the built command. The files in test/helpers/
+are only imported. One of them, model.py, is a plain model of the rules that shares no code with the
+program.
+
+- walks.py runs two of the examples, the longest room and 300 random scenes. It reads each saved SVG
+  back frame by frame, and compares it with the list and with the model.
+- directed.py does the same for the cradle and for 150 scenes with marks, whose figures are hurried,
+  slowed and held.
+- twos.py runs those with and without `--twos`, and compares the two pictures on every frame.
+- in_view.py traces every shape of the jester, for odd bodies on steep stairs, and checks that it's in
+  view.
+- digests.py compares each example's list and picture with a recorded digest.
+- outputs.py sends the outputs through real links, redirections and pipes.
+- browser.py goes to each footfall of the nursery and the cradle in Chromium, and checks that the
+  listed frame is showing.
+- captions.py has Chromium measure the words at a gap, for figures of every extreme shape.
+
+The last two are skipped if Chromium isn't installed. No other browser has been tried.
+
+## Finding your way in the code
+src/main.stet is the command, and it goes through three stages.
+
+1. scene_file.stet reads the JSON, and scene.stet makes a checked `Scene` of it.
+2. route.stet searches for footholds, and plan.stet times them to make a `Plan`.
+3. footfalls.stet writes the list. picture.stet puts the SVG together from the scenery, the jester's
+   poses and the camera.
+
+The code has two clocks. A *frame* is what the animator sees and counts. A *tick* is as long, but ticks
+leave out the holds, and the figure is animated by them. The top of plan.stet says more.
